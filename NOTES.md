@@ -1,0 +1,14 @@
+# Notes
+
+## Open questions about the spec
+- **May memory pressure end what's on screen?** The spec orders the ending, but doesn't say where it stops, and a payment's helpers "must survive". So by default nothing ranked `visible` or `focused` is ended, even if too little is freed. A caller can lift that.
+- **May a cap pass nothing at all?** We allow it: a cap of `unneeded` declares a use that doesn't protect the service, which can then be frozen while its client runs.
+
+## Rules that must always hold
+1. After any change, every process has exactly the rank that a full recalculation would give it.
+2. A cycle of services can't keep itself important once its outside client leaves.
+3. Under memory pressure, no process is ended while a less important one remains.
+4. The hidden helpers that the app I'm using depends on, through bindings with no cap, are never frozen, and are never ended while that app lives.
+5. The chain given for a process is real: it starts at a process that has its rank by its own visibility, follows bindings that exist, and passes exactly the rank that it explains.
+6. A change recomputes only the part of the graph that it affects.
+7. The id of a process or a binding that's gone never refers to another one.
