@@ -4,6 +4,8 @@
 // No two handles from one Slots have the same serial number. The first is 1.
 pub data Handle { serial: Int, slot: u32 }
 
+Handle is Ordered
+
 // The serial number of a slot that isn't in use.
 const vacant = 0
 
@@ -39,7 +41,7 @@ pub fn Slots.acquire(edit self) -> Handle {
 
   slot = @vacancies.pop() else u32(@serials.size)
   @issued += 1
-  if slot == @serials.size { @serials.push(@issued) } else { @serials[slot] = @issued }
+  put(edit @serials, slot, @issued)
   Handle { serial: @issued, slot }
 }
 
@@ -54,4 +56,9 @@ pub fn Slots.release(edit self, slot: u32) {
 
   @serials[slot] = vacant
   @vacancies.push(slot)
+}
+
+// Stores the row for a slot that was just acquired, in a table that has one for every other slot.
+pub fn put<T: Owned>(edit rows: List<T>, slot: u32, take row: T) {
+  if slot == rows.size { rows.push(row) } else { rows[slot] = row }
 }

@@ -1,0 +1,129 @@
+// Keeps every process's rank up to date as the graph of bindings changes. Processes and bindings
+// are numbered by the caller.
+
+import ./lists { Lists }
+import ./ranks { Rank, passed_rank, rank_count }
+import ./slots { put }
+
+// A process's rank, and the reason for it.
+pub data Standing {
+  rank: Rank,
+
+  // The binding that the rank comes through, or none if it's the process's own.
+  support: u32? = none,
+
+  // This is 0 if the rank is the process's own, or was lowered by its support's cap. Otherwise it's
+  // more than the supporting client's depth, which is why supports can never form a cycle.
+  depth: u32 = 0,
+}
+
+pub data Node { own_rank: Rank, standing: Standing }
+
+// `passed` is the rank that the binding passes now.
+pub data Edge { client: u32, service: u32, cap: Rank, passed: Rank }
+
+pub type Graph {
+  pub readonly nodes: List<Node> = [],
+  pub readonly edges: List<Edge> = [],
+
+  // The processes whose standing the latest change recomputed, some of them more than once.
+  pub readonly touched: List<u32> = [],
+
+  // Each client has one list of bindings. Each service has one for every rank that may be passed,
+  // so that it finds its best offer without looking at a crowd of idle clients.
+  outgoing: Lists = Lists(),
+  incoming: Lists = Lists(),
+
+  // For each rank, the processes that rose to it and have yet to pass it on.
+  risen: List<List<u32>> = List.filled(rank_count, List<u32>()),
+}
+
+pub fn Graph.new() -> Graph { Graph {} }
+
+pub fn Graph.standing(self, process: u32) -> Standing { @nodes[process].standing }
+
+// The number must be the next new one, or that of a process that was removed.
+pub fn Graph.add_process(edit self, process: u32, own_rank: Rank) {
+  @touched.clear()
+  put(edit @nodes, process, Node { own_rank, standing: Standing { rank: own_rank } })
+  @outgoing.grow_lists(@nodes.size)
+  @incoming.grow_lists(@nodes.size * rank_count)
+  @touched.push(process)
+}
+
+// The number must be the next new one, or that of a binding that was removed.
+pub fn Graph.add_binding(edit self, binding: u32, client: u32, service: u32, cap: Rank) {
+  @touched.clear()
+  passed = passed_rank(@standing(client).rank, cap)
+  put(edit @edges, binding, Edge { client, service, cap, passed })
+  @outgoing.grow_items(@edges.size)
+  @incoming.grow_items(@edges.size)
+  @outgoing.push(client, binding)
+  @incoming.push(incoming_list(service, passed), binding)
+  @raise_through(binding)
+  @spread()
+}
+
+fn incoming_list(service: u32, passed: Rank) -> Int { Int(service) * rank_count + Int(passed) }
+
+// The standing that a binding's service would have with that binding as its support.
+fn Graph.offer(self, binding: u32) -> Standing {
+  edge = @edges[binding]
+  client = @standing(edge.client)
+  rank = passed_rank(client.rank, edge.cap)
+  Standing { rank, support: binding, depth: if rank == client.rank { client.depth + 1 } else { 0 } }
+}
+
+fn Graph.assign(edit self, process: u32, standing: Standing) {
+  @nodes[process].standing = standing
+  @touched.push(process)
+}
+
+// Records what a binding passes, now that its client has this rank.
+fn Graph.update_passed(edit self, binding: u32, client_rank: Rank) {
+  edit edge = @edges[binding]
+  passed = passed_rank(client_rank, edge.cap)
+  from = incoming_list(edge.service, edge.passed)
+  @incoming.move(binding, from, incoming_list(edge.service, passed))
+  edge.passed = passed
+}
+
+// Gives a binding's service the rank that it offers, if that's an improvement.
+fn Graph.raise_through(edit self, binding: u32) {
+  service = @edges[binding].service
+  current = @standing(service)
+  offer = @offer(binding)
+  if offer.rank.outranks(current.rank) {
+    @raise(service, offer)
+  } else if current.support == binding and offer.depth < current.depth {
+    @assign(service, offer)  // The client has risen past the cap.
+  }
+}
+
+fn Graph.raise(edit self, process: u32, standing: Standing) {
+  @assign(process, standing)
+  @risen[Int(standing.rank)].push(process)
+}
+
+// Passes on the ranks that rose. The highest go first, so no process passes its rank on twice.
+fn Graph.spread(edit self) {
+  for rank in reverse Rank.all {
+    var done = 0
+    while done < @risen[Int(rank)].size {
+      process = @risen[Int(rank)][done]
+      if @standing(process).rank == rank { @raise_services(process, rank) }
+      done += 1
+    }
+
+    @risen[Int(rank)].clear()
+  }
+}
+
+fn Graph.raise_services(edit self, client: u32, rank: Rank) {
+  var next = @outgoing.first(client)
+  while next is some(binding) {
+    next = @outgoing.after(binding)
+    @update_passed(binding, rank)
+    @raise_through(binding)
+  }
+}
