@@ -54,6 +54,21 @@ pub fn Manager.start(edit self, take name: Text, visibility: Visibility = :hidde
   ProcessId { handle }
 }
 
+// Removes a process that has exited, and its bindings in both directions. Returns false if it was
+// already gone.
+pub fn Manager.stop(edit self, process: ProcessId) -> ignorable Bool {
+  if not @has(process) { return false }
+  slot = process.handle.slot
+  @graph.remove_process(slot, binding => @binding_slots.release(binding))
+  @process_slots.release(slot)
+  true
+}
+
+pub fn Manager.set_visibility(edit self, process: ProcessId, visibility: Visibility)
+    fails NoSuchProcess {
+  @graph.set_own_rank(@slot_of(process), visibility.rank)
+}
+
 // Declares that a client uses a service, which then ranks at least as high as the client, or as the
 // cap if that's lower.
 pub fn Manager.bind(
@@ -68,6 +83,17 @@ pub fn Manager.bind(
   @graph.add_binding(handle.slot, client_slot, service_slot, cap)
   BindingId { handle }
 }
+
+// Removes a binding. Returns false if it was already gone, as it is once either of its processes
+// is.
+pub fn Manager.unbind(edit self, binding: BindingId) -> ignorable Bool {
+  if not @is_bound(binding) { return false }
+  @graph.remove_binding(binding.handle.slot)
+  @binding_slots.release(binding.handle.slot)
+  true
+}
+
+pub fn Manager.is_bound(self, binding: BindingId) -> Bool { @binding_slots.has(binding.handle) }
 
 pub fn Manager.has(self, process: ProcessId) -> Bool { @process_slots.has(process.handle) }
 

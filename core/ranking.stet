@@ -1,5 +1,12 @@
 // Keeps every process's rank up to date as the graph of bindings changes. Processes and bindings
 // are numbered by the caller.
+//
+// A process that inherits its rank records one binding as its support. The supports form a forest,
+// whose roots have their ranks by their own visibility. A rise is pushed along the bindings until
+// it stops improving anything. A fall puts just the processes that it supported in doubt. Each of
+// those either finds a stronger process to support it, which ends the matter, or is reset to its
+// own rank. Only when no doubts remain do the reset ones take the best offer that's left, so the
+// members of a cycle can't vouch for each other.
 
 import ./lists { Lists }
 import ./ranks { Rank, passed_rank, rank_count }
@@ -17,10 +24,20 @@ pub data Standing {
   depth: u32 = 0,
 }
 
+// Supports always lead from a stronger process to a weaker one.
+pub fn Standing.is_stronger_than(self, other: Standing) -> Bool {
+  if @rank == other.rank { @depth < other.depth } else { @rank.outranks(other.rank) }
+}
+
 pub data Node { own_rank: Rank, standing: Standing }
 
 // `passed` is the rank that the binding passes now.
 pub data Edge { client: u32, service: u32, cap: Rank, passed: Rank }
+
+// A process that has lost the reason for this standing.
+type Doubt { process: u32, standing: Standing }
+
+fn is_more_urgent(a: Doubt, b: Doubt) -> Bool { a.standing.is_stronger_than(b.standing) }
 
 pub type Graph {
   pub readonly nodes: List<Node> = [],
@@ -36,6 +53,7 @@ pub type Graph {
 
   // For each rank, the processes that rose to it and have yet to pass it on.
   risen: List<List<u32>> = List.filled(rank_count, List<u32>()),
+  doubts: Heap<Doubt> = Heap(),
 }
 
 pub fn Graph.new() -> Graph { Graph {} }
@@ -62,6 +80,60 @@ pub fn Graph.add_binding(edit self, binding: u32, client: u32, service: u32, cap
   @incoming.push(incoming_list(service, passed), binding)
   @raise_through(binding)
   @spread()
+}
+
+pub fn Graph.set_own_rank(edit self, process: u32, own_rank: Rank) {
+  @touched.clear()
+  @nodes[process].own_rank = own_rank
+  current = @standing(process)
+  if own_rank.outranks(current.rank) {
+    @raise(process, Standing { rank: own_rank })
+    @spread()
+  } else if own_rank == current.rank {
+    @assign(process, Standing { rank: own_rank })
+  } else if current.support is none {
+    @doubt(process)
+    @repair()
+  }
+}
+
+pub fn Graph.remove_binding(edit self, binding: u32) {
+  @touched.clear()
+  @unlink(binding)
+  service = @edges[binding].service
+  if @standing(service).support == binding {
+    @doubt(service)
+    @repair()
+  }
+}
+
+// Removes a process along with its bindings in both directions, and reports each of those.
+pub fn Graph.remove_process(edit self, process: u32, on_removed: fn(u32)) {
+  @touched.clear()
+  for rank in Rank.all {
+    while @incoming.first(incoming_list(process, rank)) is some(binding) {
+      @unlink(binding)
+      on_removed(binding)
+    }
+  }
+
+  @nodes[process].own_rank = :unneeded
+  @reset(process)
+  @repair()
+
+  // These pass nothing now, so they support nobody.
+  while @outgoing.first(process) is some(binding) {
+    @unlink(binding)
+    on_removed(binding)
+  }
+}
+
+// The binding's row stays until its number is reused, and passes nothing.
+fn Graph.unlink(edit self, binding: u32) {
+  edge = @edges[binding]
+  @outgoing.remove(edge.client, binding)
+  @incoming.remove(incoming_list(edge.service, edge.passed), binding)
+  @edges[binding] = Edge { ..edge, cap: :unneeded, passed: :unneeded }
 }
 
 fn incoming_list(service: u32, passed: Rank) -> Int { Int(service) * rank_count + Int(passed) }
@@ -126,4 +198,64 @@ fn Graph.raise_services(edit self, client: u32, rank: Rank) {
     @update_passed(binding, rank)
     @raise_through(binding)
   }
+}
+
+fn Graph.doubt(edit self, process: u32) {
+  @doubts.push(Doubt { process, standing: @standing(process) }, is_more_urgent)
+}
+
+// Settles every doubt, and then ranks the processes that were reset.
+fn Graph.repair(edit self) {
+  // The strongest goes first, so whatever is stronger than it is known to be sound.
+  while @doubts.pop(is_more_urgent) is some(doubt) {
+    match @other_support(doubt) {
+      some(offer) => @assign(doubt.process, offer)
+      none => @reset(doubt.process)
+    }
+  }
+
+  doubted = @touched.size
+  for at in 0..doubted {
+    if @best_improvement(@touched[at]) is some(binding) { @raise_through(binding) }
+  }
+
+  @spread()
+}
+
+// Finds an offer that's as strong as the standing in doubt. A weaker one won't do, even at the same
+// rank, since it might come from a process that this one supports.
+fn Graph.other_support(self, doubt: Doubt) -> Standing? {
+  var next = @incoming.first(incoming_list(doubt.process, doubt.standing.rank))
+  while next is some(binding) {
+    offer = @offer(binding)
+    if not doubt.standing.is_stronger_than(offer) { return offer }
+    next = @incoming.after(binding)
+  }
+
+  none
+}
+
+// Drops a process to its own rank, and doubts the services that relied on it for more.
+fn Graph.reset(edit self, process: u32) {
+  rank = @nodes[process].own_rank
+  @assign(process, Standing { rank })
+  var next = @outgoing.first(process)
+  while next is some(binding) {
+    next = @outgoing.after(binding)
+    @update_passed(binding, rank)
+    service = @edges[binding].service
+    current = @standing(service)
+    if current.support == binding and current.is_stronger_than(@offer(binding)) { @doubt(service) }
+  }
+}
+
+// Returns a binding that passes a process the most, if that's more than it has.
+fn Graph.best_improvement(self, process: u32) -> u32? {
+  current = @standing(process).rank
+  for rank in reverse Rank.all {
+    if rank == current { break }
+    if @incoming.first(incoming_list(process, rank)) is some(binding) { return binding }
+  }
+
+  none
 }
