@@ -1,0 +1,117 @@
+// Takes the same steps in the manager and in the plain model, and compares them after each.
+import importance { BindingId, Manager, NoSuchProcess, ProcessId, Rank, Visibility }
+import random
+import ./model { Binding, Model, Process, level }
+
+// A u8 picks one of the processes or bindings that exist.
+type Step = start(Visibility) | stop(u8) | show(u8, Visibility) | bind(u8, u8, Rank) | unbind(u8)
+
+type Trial {
+  phone: Manager = Manager(),
+  model: Model = Model {},
+
+  // Every id that has been issued, including those that are gone.
+  process_ids: List<ProcessId> = [],
+  binding_ids: List<BindingId> = [],
+}
+
+fn picked<T: Copy>(choices: [T], pick: u8) -> T? {
+  if choices.is_empty() { none } else { choices[Int(pick) % choices.size] }
+}
+
+fn Trial.process(self, pick: u8) -> ProcessId? { picked(@model.processes.keys(), pick) }
+
+fn Trial.apply(edit self, step: Step) {
+  match step {
+    :start(visibility) => {
+      process = @phone.start("app", visibility)
+      expect not @process_ids.has(process)
+      @process_ids.push(process)
+      @model.processes[process] = Process { visibility }
+    }
+    :stop(pick) => {
+      process = @process(pick) else return
+      expect @phone.stop(process)
+      @model.remove(process)
+    }
+    :show(pick, visibility) => {
+      process = @process(pick) else return
+      @phone.set_visibility(process, visibility)
+      @model.processes[process].visibility = visibility
+    }
+    :bind(from, to, cap) => {
+      client = @process(from) else return
+      service = @process(to) else return
+      binding = @phone.bind(client, service, cap)
+      expect not @binding_ids.has(binding)
+      @binding_ids.push(binding)
+      @model.bindings[binding] = Binding { client, service, cap }
+    }
+    :unbind(pick) => {
+      binding = picked(@model.bindings.keys(), pick) else return
+      expect @phone.unbind(binding)
+      _ = @model.bindings.swap_remove(binding)
+    }
+  }
+}
+
+fn Trial.compare(self) {
+  levels = @model.levels()
+  for process in @process_ids {
+    if levels.get(process) is some(expected) {
+      expect level(@phone.rank(process)) == expected
+    } else {
+      expect @phone.rank(process) fails NoSuchProcess { .. }
+    }
+  }
+
+  expect @binding_ids.all(binding => @phone.is_bound(binding) == @model.bindings.has(binding))
+}
+
+fn Trial.run(edit self, steps: [Step]) {
+  for step in steps {
+    @apply(step)
+    @compare()
+  }
+}
+
+test "any steps agree with a full recalculation" (steps: List<Step>) {
+  var trial = Trial {}
+  trial.run([:start(:focused), :start(:hidden), :start(:hidden)])
+  trial.run(steps)
+}
+
+// Most processes are hidden and most bindings have no cap, so that chains and cycles get long.
+fn random_step(edit rng: random.Rng) -> Step {
+  pick = u8(rng.below(256))
+  visibility = if rng.chance(0.7) { Visibility.hidden } else { Visibility.all[rng.below(5)] }
+  cap = if rng.chance(0.6) { Rank.focused } else { Rank.all[rng.below(5)] }
+  match rng.below(100) {
+    0..=4 => :start(visibility)
+    5..=8 => :stop(pick)
+    9..=44 => :bind(pick, u8(rng.below(256)), cap)
+    45..=59 => :unbind(pick)
+    else => :show(pick, visibility)
+  }
+}
+
+test "a long run agrees with a full recalculation" (seed: u32) {
+  set_time_limit(120s)
+  var rng = random.new(seed), trial = Trial {}
+  trial.run(List.filled(rng.between(2, 20), Step.start(:hidden)))
+  trial.run(List.filled_by(300, _ => random_step(edit rng)))
+}
+
+test "every graph of three processes and two kinds of binding agrees as its apps come and go" {
+  set_time_limit(120s)
+  var trial = Trial {}
+  trial.run(List.filled(3, Step.start(:hidden)))
+  pairs: List<(u8, u8)> = [(0, 1), (0, 2), (1, 0), (1, 2), (2, 0), (2, 1)]
+  caps: List<Rank?> = [none, :perceptible, :focused]
+  for (from, to) in pairs {
+    if each(caps) is some(cap) { trial.apply(:bind(from, to, cap)) }
+  }
+
+  trial.run([:show(0, :focused), :show(1, each(Visibility.all)), :show(0, :perceptible)])
+  trial.run([:show(0, :hidden), :show(2, :visible), :unbind(0), :show(2, :hidden), :stop(1)])
+}

@@ -1,0 +1,49 @@
+// A plain version of the manager, written from the spec. It shares no code with the real one, and
+// recalculates everything each time. Its ranks are the numbers 0 to 4.
+import importance { BindingId, ProcessId, Rank, Visibility }
+
+pub data Process { visibility: Visibility }
+pub data Binding { client: ProcessId, service: ProcessId, cap: Rank }
+
+pub data Model {
+  processes: Map<ProcessId, Process> = Map(),
+  bindings: Map<BindingId, Binding> = Map(),
+}
+
+pub table level(rank: Rank) -> Int {
+  :unneeded    => 0
+  :background  => 1
+  :perceptible => 2
+  :visible     => 3
+  :focused     => 4
+}
+
+pub table own_level(visibility: Visibility) -> Int {
+  :hidden      => 0
+  :working     => 1
+  :perceptible => 2
+  :visible     => 3
+  :focused     => 4
+}
+
+// The full recalculation: start from visibility alone, and pass ranks along until nothing changes.
+pub fn Model.levels(self) -> Map<ProcessId, Int> {
+  var levels = Map.of_pairs(@processes.map((id, process) => (id, own_level(process.visibility))))
+  loop {
+    var changed = false
+    for _, binding in @bindings {
+      passed = min(levels[binding.client], level(binding.cap))
+      if passed > levels[binding.service] {
+        levels[binding.service] = passed
+        changed = true
+      }
+    }
+
+    if not changed { return levels }
+  }
+}
+
+pub fn Model.remove(edit self, process: ProcessId) -> ignorable Bool {
+  @bindings.retain((_, binding) => binding.client != process and binding.service != process)
+  @processes.swap_remove(process) is not none
+}
