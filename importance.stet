@@ -35,6 +35,13 @@ pub NoSuchProcess is Shown {
   fn text(self) -> Text { "{@process} no longer exists" }
 }
 
+// Why a process has its rank. The source's visibility earns a rank, and the links pass it on in
+// order. There are no links if the process is its own source.
+pub data Chain { source: ProcessId, visibility: Visibility, links: List<Link> }
+
+// A binding from the process before it in a chain, and the rank that it gives its service.
+pub data Link { binding: BindingId, service: ProcessId, cap: Rank, rank: Rank }
+
 // The processes of one device, and the bindings between them. Every call leaves all the ranks up to
 // date.
 pub type Manager {
@@ -50,7 +57,7 @@ pub fn Manager.new() -> Manager { Manager {} }
 pub fn Manager.start(edit self, take name: Text, visibility: Visibility = :hidden) -> ProcessId {
   handle = @process_slots.acquire()
   put(edit @names, handle.slot, name)
-  @graph.add_process(handle.slot, visibility.rank)
+  @graph.add_process(handle.slot, visibility)
   ProcessId { handle }
 }
 
@@ -66,7 +73,7 @@ pub fn Manager.stop(edit self, process: ProcessId) -> ignorable Bool {
 
 pub fn Manager.set_visibility(edit self, process: ProcessId, visibility: Visibility)
     fails NoSuchProcess {
-  @graph.set_own_rank(@slot_of(process), visibility.rank)
+  @graph.set_visibility(@slot_of(process), visibility)
 }
 
 // Declares that a client uses a service, which then ranks at least as high as the client, or as the
@@ -103,6 +110,38 @@ pub fn Manager.name(self, process: ProcessId) -> Str fails NoSuchProcess {
 
 pub fn Manager.rank(self, process: ProcessId) -> Rank fails NoSuchProcess {
   @graph.standing(@slot_of(process)).rank
+}
+
+// Returns a chain that justifies a process's rank. If several would, it needn't be the shortest.
+pub fn Manager.chain(self, process: ProcessId) -> Chain fails NoSuchProcess {
+  var slot = @slot_of(process), links = List<Link>()
+  while @graph.standing(slot).support is some(support) {
+    edge = @graph.edges[support]
+    binding = BindingId { handle: @binding_slots.handle_at(support) }
+    links.push(Link { binding, service: @id_at(slot), cap: edge.cap, rank: edge.passed })
+    slot = edge.client
+  }
+
+  links.reverse()
+  Chain { source: @id_at(slot), visibility: @graph.nodes[slot].visibility, links }
+}
+
+// Returns a process's chain in words, as in "bank (focused) -> sync (capped at background) ->
+// disk".
+pub fn Manager.explain(self, process: ProcessId) -> Text fails NoSuchProcess {
+  chain = @chain(process)
+  var text = "{@name(chain.source)} ({chain.visibility.name})", rank = chain.visibility.rank
+  for link in chain.links {
+    text.add(" -> {@name(link.service)}")
+    if link.rank != rank { text.add(" (capped at {link.cap.name})") }
+    rank = link.rank
+  }
+
+  text
+}
+
+fn Manager.id_at(self, slot: u32) -> ProcessId {
+  ProcessId { handle: @process_slots.handle_at(slot) }
 }
 
 fn Manager.slot_of(self, process: ProcessId) -> u32 fails NoSuchProcess {

@@ -9,7 +9,7 @@
 // members of a cycle can't vouch for each other.
 
 import ./lists { Lists }
-import ./ranks { Rank, passed_rank, rank_count }
+import ./ranks { Rank, Visibility, passed_rank, rank_count }
 import ./slots { put }
 
 // A process's rank, and the reason for it.
@@ -29,7 +29,7 @@ pub fn Standing.is_stronger_than(self, other: Standing) -> Bool {
   if @rank == other.rank { @depth < other.depth } else { @rank.outranks(other.rank) }
 }
 
-pub data Node { own_rank: Rank, standing: Standing }
+pub data Node { visibility: Visibility, standing: Standing }
 
 // `passed` is the rank that the binding passes now.
 pub data Edge { client: u32, service: u32, cap: Rank, passed: Rank }
@@ -61,9 +61,9 @@ pub fn Graph.new() -> Graph { Graph {} }
 pub fn Graph.standing(self, process: u32) -> Standing { @nodes[process].standing }
 
 // The number must be the next new one, or that of a process that was removed.
-pub fn Graph.add_process(edit self, process: u32, own_rank: Rank) {
+pub fn Graph.add_process(edit self, process: u32, visibility: Visibility) {
   @touched.clear()
-  put(edit @nodes, process, Node { own_rank, standing: Standing { rank: own_rank } })
+  put(edit @nodes, process, Node { visibility, standing: Standing { rank: visibility.rank } })
   @outgoing.grow_lists(@nodes.size)
   @incoming.grow_lists(@nodes.size * rank_count)
   @touched.push(process)
@@ -82,9 +82,10 @@ pub fn Graph.add_binding(edit self, binding: u32, client: u32, service: u32, cap
   @spread()
 }
 
-pub fn Graph.set_own_rank(edit self, process: u32, own_rank: Rank) {
+pub fn Graph.set_visibility(edit self, process: u32, visibility: Visibility) {
   @touched.clear()
-  @nodes[process].own_rank = own_rank
+  @nodes[process].visibility = visibility
+  own_rank = visibility.rank
   current = @standing(process)
   if own_rank.outranks(current.rank) {
     @raise(process, Standing { rank: own_rank })
@@ -117,7 +118,7 @@ pub fn Graph.remove_process(edit self, process: u32, on_removed: fn(u32)) {
     }
   }
 
-  @nodes[process].own_rank = :unneeded
+  @nodes[process].visibility = :hidden
   @reset(process)
   @repair()
 
@@ -237,7 +238,7 @@ fn Graph.other_support(self, doubt: Doubt) -> Standing? {
 
 // Drops a process to its own rank, and doubts the services that relied on it for more.
 fn Graph.reset(edit self, process: u32) {
-  rank = @nodes[process].own_rank
+  rank = @nodes[process].visibility.rank
   @assign(process, Standing { rank })
   var next = @outgoing.first(process)
   while next is some(binding) {

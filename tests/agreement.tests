@@ -1,7 +1,7 @@
 // Takes the same steps in the manager and in the plain model, and compares them after each.
 import importance { BindingId, Manager, NoSuchProcess, ProcessId, Rank, Visibility }
 import random
-import ./model { Binding, Model, Process, level }
+import ./model { Binding, Model, Process, level, own_level }
 
 // A u8 picks one of the processes or bindings that exist.
 type Step = start(Visibility) | stop(u8) | show(u8, Visibility) | bind(u8, u8, Rank) | unbind(u8)
@@ -60,12 +60,30 @@ fn Trial.compare(self) {
   for process in @process_ids {
     if levels.get(process) is some(expected) {
       expect level(@phone.rank(process)) == expected
+      @check_chain(process, levels)
     } else {
       expect @phone.rank(process) fails NoSuchProcess { .. }
     }
   }
 
   expect @binding_ids.all(binding => @phone.is_bound(binding) == @model.bindings.has(binding))
+}
+
+// Follows a process's chain through the model's bindings.
+fn Trial.check_chain(self, process: ProcessId, levels: Map<ProcessId, Int>) {
+  chain = @phone.chain(process)
+  expect chain.visibility == @model.processes[chain.source].visibility
+
+  var client = chain.source, carried = own_level(chain.visibility)
+  expect carried == levels[client]
+  for link in chain.links {
+    expect @model.bindings[link.binding] == Binding { client, service: link.service, cap: link.cap }
+    carried = min(carried, level(link.cap))
+    expect level(link.rank) == carried and levels[link.service] == carried
+    client = link.service
+  }
+
+  expect client == process
 }
 
 fn Trial.run(edit self, steps: [Step]) {
