@@ -5,6 +5,7 @@ pub module
 
 import ./core/ranking { Graph }
 import ./core/ranks
+import ./core/roster { Roster }
 import ./core/slots { Handle, Slots, put }
 
 // From least to most important: :unneeded, :background, :perceptible, :visible and :focused.
@@ -49,6 +50,7 @@ pub type Manager {
   binding_slots: Slots = Slots(),
   names: List<Text> = [],
   graph: Graph = Graph(),
+  roster: Roster = Roster(),
 }
 
 pub fn Manager.new() -> Manager { Manager {} }
@@ -58,6 +60,7 @@ pub fn Manager.start(edit self, take name: Text, visibility: Visibility = :hidde
   handle = @process_slots.acquire()
   put(edit @names, handle.slot, name)
   @graph.add_process(handle.slot, visibility)
+  @roster.add(handle.slot, visibility.rank)
   ProcessId { handle }
 }
 
@@ -67,6 +70,8 @@ pub fn Manager.stop(edit self, process: ProcessId) -> ignorable Bool {
   if not @has(process) { return false }
   slot = process.handle.slot
   @graph.remove_process(slot, binding => @binding_slots.release(binding))
+  @place_touched()
+  @roster.remove(slot)
   @process_slots.release(slot)
   true
 }
@@ -74,6 +79,7 @@ pub fn Manager.stop(edit self, process: ProcessId) -> ignorable Bool {
 pub fn Manager.set_visibility(edit self, process: ProcessId, visibility: Visibility)
     fails NoSuchProcess {
   @graph.set_visibility(@slot_of(process), visibility)
+  @place_touched()
 }
 
 // Declares that a client uses a service, which then ranks at least as high as the client, or as the
@@ -88,6 +94,7 @@ pub fn Manager.bind(
   service_slot = @slot_of(service)
   handle = @binding_slots.acquire()
   @graph.add_binding(handle.slot, client_slot, service_slot, cap)
+  @place_touched()
   BindingId { handle }
 }
 
@@ -96,6 +103,7 @@ pub fn Manager.bind(
 pub fn Manager.unbind(edit self, binding: BindingId) -> ignorable Bool {
   if not @is_bound(binding) { return false }
   @graph.remove_binding(binding.handle.slot)
+  @place_touched()
   @binding_slots.release(binding.handle.slot)
   true
 }
@@ -110,6 +118,21 @@ pub fn Manager.name(self, process: ProcessId) -> Str fails NoSuchProcess {
 
 pub fn Manager.rank(self, process: ProcessId) -> Rank fails NoSuchProcess {
   @graph.standing(@slot_of(process)).rank
+}
+
+pub fn Manager.placement(self, process: ProcessId) -> Placement fails NoSuchProcess {
+  @rank(process).placement
+}
+
+// Lists the processes in a run queue or the freezer, with the most important first.
+pub fn Manager.members(self, placement: Placement) -> List<ProcessId> {
+  var members = List<ProcessId>()
+  for rank in reverse Rank.all {
+    if rank.placement != placement { continue }
+    for slot in @roster.members(rank) { members.push(@id_at(slot)) }
+  }
+
+  members
 }
 
 // Returns a chain that justifies a process's rank. If several would, it needn't be the shortest.
@@ -138,6 +161,14 @@ pub fn Manager.explain(self, process: ProcessId) -> Text fails NoSuchProcess {
   }
 
   text
+}
+
+// This waits until the graph has settled, so a rank that dips during a repair moves nobody.
+fn Manager.place_touched(edit self) {
+  for slot in @graph.touched {
+    standing = @graph.standing(slot)
+    @roster.update(slot, standing.rank)
+  }
 }
 
 fn Manager.id_at(self, slot: u32) -> ProcessId {

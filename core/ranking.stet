@@ -66,7 +66,6 @@ pub fn Graph.add_process(edit self, process: u32, visibility: Visibility) {
   put(edit @nodes, process, Node { visibility, standing: Standing { rank: visibility.rank } })
   @outgoing.grow_lists(@nodes.size)
   @incoming.grow_lists(@nodes.size * rank_count)
-  @touched.push(process)
 }
 
 // The number must be the next new one, or that of a binding that was removed.

@@ -1,7 +1,7 @@
 // Takes the same steps in the manager and in the plain model, and compares them after each.
-import importance { BindingId, Manager, NoSuchProcess, ProcessId, Rank, Visibility }
+import importance { BindingId, Manager, NoSuchProcess, Placement, ProcessId, Rank, Visibility }
 import random
-import ./model { Binding, Model, Process, level, own_level }
+import ./model { Binding, Model, Process, level, own_level, placement_at }
 
 // A u8 picks one of the processes or bindings that exist.
 type Step = start(Visibility) | stop(u8) | show(u8, Visibility) | bind(u8, u8, Rank) | unbind(u8)
@@ -60,6 +60,7 @@ fn Trial.compare(self) {
   for process in @process_ids {
     if levels.get(process) is some(expected) {
       expect level(@phone.rank(process)) == expected
+      expect @phone.placement(process) == placement_at(expected)
       @check_chain(process, levels)
     } else {
       expect @phone.rank(process) fails NoSuchProcess { .. }
@@ -67,6 +68,12 @@ fn Trial.compare(self) {
   }
 
   expect @binding_ids.all(binding => @phone.is_bound(binding) == @model.bindings.has(binding))
+  for placement in Placement.all {
+    members = @phone.members(placement)
+    expect members.sorted()
+      == levels.keys().filter(id => placement_at(levels[id]) == placement).sorted()
+    expect members.map(id => -levels[id]).is_sorted()
+  }
 }
 
 // Follows a process's chain through the model's bindings.

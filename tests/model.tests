@@ -1,6 +1,6 @@
 // A plain version of the manager, written from the spec. It shares no code with the real one, and
 // recalculates everything each time. Its ranks are the numbers 0 to 4.
-import importance { BindingId, ProcessId, Rank, Visibility }
+import importance { BindingId, Placement, ProcessId, Rank, Visibility }
 
 pub data Process { visibility: Visibility }
 pub data Binding { client: ProcessId, service: ProcessId, cap: Rank }
@@ -24,6 +24,13 @@ pub table own_level(visibility: Visibility) -> Int {
   :perceptible => 2
   :visible     => 3
   :focused     => 4
+}
+
+pub table placement_at(rank_level: Int) -> Placement {
+  0    => :frozen
+  1    => :low_queue
+  4    => :top_queue
+  else => :normal_queue
 }
 
 // The full recalculation: start from visibility alone, and pass ranks along until nothing changes.
