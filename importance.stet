@@ -3,6 +3,7 @@
 
 pub module
 
+import ./core/changes { Changes }
 import ./core/ranking { Graph }
 import ./core/ranks
 import ./core/roster { Roster }
@@ -43,6 +44,9 @@ pub data Chain { source: ProcessId, visibility: Visibility, links: List<Link> }
 // A binding from the process before it in a chain, and the rank that it gives its service.
 pub data Link { binding: BindingId, service: ProcessId, cap: Rank, rank: Rank }
 
+// A process that the host should move, freeze or thaw. `before` is none if it's new.
+pub data Change { process: ProcessId, before: Placement?, after: Placement }
+
 // The processes of one device, and the bindings between them. Every call leaves all the ranks up to
 // date.
 pub type Manager {
@@ -51,6 +55,7 @@ pub type Manager {
   names: List<Text> = [],
   graph: Graph = Graph(),
   roster: Roster = Roster(),
+  changes: Changes = Changes(),
 }
 
 pub fn Manager.new() -> Manager { Manager {} }
@@ -61,6 +66,7 @@ pub fn Manager.start(edit self, take name: Text, visibility: Visibility = :hidde
   put(edit @names, handle.slot, name)
   @graph.add_process(handle.slot, visibility)
   @roster.add(handle.slot, visibility.rank)
+  @changes.add(handle.slot, visibility.rank.placement)
   ProcessId { handle }
 }
 
@@ -72,6 +78,7 @@ pub fn Manager.stop(edit self, process: ProcessId) -> ignorable Bool {
   @graph.remove_process(slot, binding => @binding_slots.release(binding))
   @place_touched()
   @roster.remove(slot)
+  @changes.remove(slot)
   @process_slots.release(slot)
   true
 }
@@ -135,6 +142,18 @@ pub fn Manager.members(self, placement: Placement) -> List<ProcessId> {
   members
 }
 
+// Returns each process whose placement differs from what it was at the last call, apart from those
+// that are gone. Call it after a batch of changes, such as a switch between two apps, and a service
+// that they share isn't frozen in between.
+pub fn Manager.take_changes(edit self) -> List<Change> {
+  var taken = List<Change>()
+  while @changes.pop() is some((slot, move)) {
+    taken.push(Change { process: @id_at(slot), before: move.before, after: move.after })
+  }
+
+  taken
+}
+
 // Returns a chain that justifies a process's rank. If several would, it needn't be the shortest.
 pub fn Manager.chain(self, process: ProcessId) -> Chain fails NoSuchProcess {
   var slot = @slot_of(process), links = List<Link>()
@@ -168,6 +187,7 @@ fn Manager.place_touched(edit self) {
   for slot in @graph.touched {
     standing = @graph.standing(slot)
     @roster.update(slot, standing.rank)
+    @changes.update(slot, standing.rank.placement)
   }
 }
 

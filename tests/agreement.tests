@@ -1,10 +1,18 @@
 // Takes the same steps in the manager and in the plain model, and compares them after each.
-import importance { BindingId, Manager, NoSuchProcess, Placement, ProcessId, Rank, Visibility }
+import importance {
+  BindingId, Change, Manager, NoSuchProcess, Placement, ProcessId, Rank, Visibility,
+}
 import random
 import ./model { Binding, Model, Process, level, own_level, placement_at }
 
 // A u8 picks one of the processes or bindings that exist.
-type Step = start(Visibility) | stop(u8) | show(u8, Visibility) | bind(u8, u8, Rank) | unbind(u8)
+type Step =
+  | start(Visibility)
+  | stop(u8)
+  | show(u8, Visibility)
+  | bind(u8, u8, Rank)
+  | unbind(u8)
+  | take_changes
 
 type Trial {
   phone: Manager = Manager(),
@@ -52,7 +60,21 @@ fn Trial.apply(edit self, step: Step) {
       expect @phone.unbind(binding)
       _ = @model.bindings.swap_remove(binding)
     }
+    :take_changes => @take_changes()
   }
+}
+
+fn Trial.take_changes(edit self) {
+  var expected = List<Change>()
+  for process, rank_level in @model.levels() {
+    before = @model.processes[process].reported
+    after = placement_at(rank_level)
+    if before != after { expected.push(Change { process, before, after }) }
+    @model.processes[process].reported = after
+  }
+
+  taken = @phone.take_changes()
+  expect taken.sorted_by(change => change.process) == expected.sorted_by(change => change.process)
 }
 
 fn Trial.compare(self) {
@@ -116,6 +138,7 @@ fn random_step(edit rng: random.Rng) -> Step {
     5..=8 => :stop(pick)
     9..=44 => :bind(pick, u8(rng.below(256)), cap)
     45..=59 => :unbind(pick)
+    60..=69 => :take_changes
     else => :show(pick, visibility)
   }
 }

@@ -1,4 +1,4 @@
-import importance { Manager }
+import importance { Change, Manager }
 
 test "helpers run in their client's queue, and freeze when it's hidden" {
   var phone = Manager()
@@ -17,4 +17,22 @@ test "helpers run in their client's queue, and freeze when it's hidden" {
 
   phone.set_visibility(bank, :hidden)
   expect phone.members(:frozen) == [game, bank, keys, sync]
+}
+
+test "switching apps doesn't freeze the service that they share" {
+  var phone = Manager()
+  shop = phone.start("shop", :focused)
+  bank = phone.start("bank")
+  keys = phone.start("keys")
+  phone.bind(shop, keys)
+  phone.bind(bank, keys)
+  expect phone.take_changes().has(Change { process: keys, before: none, after: :top_queue })
+
+  phone.set_visibility(shop, :hidden)
+  phone.set_visibility(bank, :focused)
+  expect phone.take_changes() == [
+    Change { process: shop, before: :top_queue, after: :frozen },
+    Change { process: bank, before: :frozen, after: :top_queue },
+  ]
+  expect phone.take_changes() == []
 }
