@@ -47,12 +47,20 @@ pub data Link { binding: BindingId, service: ProcessId, cap: Rank, rank: Rank }
 // A process that the host should move, freeze or thaw. `before` is none if it's new.
 pub data Change { process: ProcessId, before: Placement?, after: Placement }
 
+// A process that the host should end, and the rank that it had when its turn came.
+pub data Ended { process: ProcessId, name: Text, rank: Rank, memory: Size }
+
+// `ended` is in order. `shortfall` is the memory that was wanted and couldn't be freed.
+pub data Reclaimed { ended: List<Ended>, shortfall: Size }
+
+type Process { name: Text, memory: Size }
+
 // The processes of one device, and the bindings between them. Every call leaves all the ranks up to
 // date.
 pub type Manager {
   process_slots: Slots = Slots(),
   binding_slots: Slots = Slots(),
-  names: List<Text> = [],
+  processes: List<Process> = [],
   graph: Graph = Graph(),
   roster: Roster = Roster(),
   changes: Changes = Changes(),
@@ -60,12 +68,18 @@ pub type Manager {
 
 pub fn Manager.new() -> Manager { Manager {} }
 
-// Adds a process. Its name is only a label, and needn't be unique.
-pub fn Manager.start(edit self, take name: Text, visibility: Visibility = :hidden) -> ProcessId {
+// Adds a process. Its name is only a label, and needn't be unique. `memory` is what ending it would
+// free, in any unit that you also use for `reclaim`.
+pub fn Manager.start(
+  edit self,
+  take name: Text,
+  visibility: Visibility = :hidden,
+  memory: Size = 0,
+) -> ProcessId {
   handle = @process_slots.acquire()
-  put(edit @names, handle.slot, name)
+  put(edit @processes, handle.slot, Process { name, memory })
   @graph.add_process(handle.slot, visibility)
-  @roster.add(handle.slot, visibility.rank)
+  @roster.add(handle.slot, @graph.standing(handle.slot))
   @changes.add(handle.slot, visibility.rank.placement)
   ProcessId { handle }
 }
@@ -87,6 +101,11 @@ pub fn Manager.set_visibility(edit self, process: ProcessId, visibility: Visibil
     fails NoSuchProcess {
   @graph.set_visibility(@slot_of(process), visibility)
   @place_touched()
+}
+
+pub fn Manager.set_memory(edit self, process: ProcessId, memory: Size) fails NoSuchProcess {
+  slot = @slot_of(process)
+  @processes[slot].memory = memory
 }
 
 // Declares that a client uses a service, which then ranks at least as high as the client, or as the
@@ -120,7 +139,7 @@ pub fn Manager.is_bound(self, binding: BindingId) -> Bool { @binding_slots.has(b
 pub fn Manager.has(self, process: ProcessId) -> Bool { @process_slots.has(process.handle) }
 
 pub fn Manager.name(self, process: ProcessId) -> Str fails NoSuchProcess {
-  @names[@slot_of(process)]
+  @processes[@slot_of(process)].name
 }
 
 pub fn Manager.rank(self, process: ProcessId) -> Rank fails NoSuchProcess {
@@ -152,6 +171,35 @@ pub fn Manager.take_changes(edit self) -> List<Change> {
   }
 
   taken
+}
+
+// Returns a least important process, or none if there are no processes.
+pub fn Manager.next_to_end(self) -> ProcessId? { @id_at(try @roster.next_to_end()) }
+
+// Ends the least important processes, one at a time, until the wanted memory is free or all that's
+// left outranks `up_to`. Ranks are updated after each, so an app's helpers follow it.
+pub fn Manager.reclaim(edit self, wanted: Size, up_to: Rank = :perceptible) -> Reclaimed {
+  claim result.shortfall == max(wanted - result.ended.sum(each => each.memory), 0)
+  claim every each in result.ended { not each.rank.outranks(up_to) }
+
+  // Nothing is ended once enough is free.
+  claim if result.ended.last() is some(last) {
+    result.ended.sum(each => each.memory) - last.memory < wanted
+  }
+
+  var ended = List<Ended>(), freed = 0
+  while freed < wanted and @next_to_end() is some(process) {
+    slot = process.handle.slot
+    rank = @graph.standing(slot).rank
+    if rank.outranks(up_to) { break }
+
+    Process { name, memory } = @processes[slot]
+    ended.push(Ended { process, name, rank, memory })
+    freed += memory
+    @stop(process)
+  }
+
+  Reclaimed { ended, shortfall: max(wanted - freed, 0) }
 }
 
 // Returns a chain that justifies a process's rank. If several would, it needn't be the shortest.
@@ -186,7 +234,7 @@ pub fn Manager.explain(self, process: ProcessId) -> Text fails NoSuchProcess {
 fn Manager.place_touched(edit self) {
   for slot in @graph.touched {
     standing = @graph.standing(slot)
-    @roster.update(slot, standing.rank)
+    @roster.update(slot, standing)
     @changes.update(slot, standing.rank.placement)
   }
 }

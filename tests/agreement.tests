@@ -13,6 +13,8 @@ type Step =
   | bind(u8, u8, Rank)
   | unbind(u8)
   | take_changes
+  | resize(u8, u8)
+  | reclaim(u8, Rank)
 
 type Trial {
   phone: Manager = Manager(),
@@ -32,10 +34,10 @@ fn Trial.process(self, pick: u8) -> ProcessId? { picked(@model.processes.keys(),
 fn Trial.apply(edit self, step: Step) {
   match step {
     :start(visibility) => {
-      process = @phone.start("app", visibility)
+      process = @phone.start("app", visibility, memory: 100)
       expect not @process_ids.has(process)
       @process_ids.push(process)
-      @model.processes[process] = Process { visibility }
+      @model.processes[process] = Process { visibility, memory: 100 }
     }
     :stop(pick) => {
       process = @process(pick) else return
@@ -61,7 +63,34 @@ fn Trial.apply(edit self, step: Step) {
       _ = @model.bindings.swap_remove(binding)
     }
     :take_changes => @take_changes()
+    :resize(pick, memory) => {
+      process = @process(pick) else return
+      @phone.set_memory(process, memory)
+      @model.processes[process].memory = memory
+    }
+    :reclaim(wanted, up_to) => @reclaim(wanted, up_to)
   }
+}
+
+// Replays the endings in the model, with a full recalculation before each.
+fn Trial.reclaim(edit self, wanted: Size, up_to: Rank) {
+  reclaimed = @phone.reclaim(wanted, up_to)
+  var freed = 0
+  for ended in reclaimed.ended {
+    levels = @model.levels()
+    process = @model.processes[ended.process]
+    expect levels[ended.process] == levels.values().min()
+    expect levels[ended.process] == level(ended.rank) and ended.memory == process.memory
+    expect freed < wanted and level(ended.rank) <= level(up_to)
+
+    // A focused app's helper is never the one to go.
+    expect ended.rank != :focused or process.visibility == :focused
+    freed += process.memory
+    @model.remove(ended.process)
+  }
+
+  expect reclaimed.shortfall == max(wanted - freed, 0)
+  expect freed >= wanted or @model.levels().all((_, left) => left > level(up_to))
 }
 
 fn Trial.take_changes(edit self) {
@@ -135,7 +164,9 @@ fn random_step(edit rng: random.Rng) -> Step {
   cap = if rng.chance(0.6) { Rank.focused } else { Rank.all[rng.below(5)] }
   match rng.below(100) {
     0..=4 => :start(visibility)
-    5..=8 => :stop(pick)
+    5..=6 => :stop(pick)
+    7 => :reclaim(pick, cap)
+    8 => :resize(pick, u8(rng.below(256)))
     9..=44 => :bind(pick, u8(rng.below(256)), cap)
     45..=59 => :unbind(pick)
     60..=69 => :take_changes

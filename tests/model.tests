@@ -2,7 +2,7 @@
 // recalculates everything each time. Its ranks are the numbers 0 to 4.
 import importance { BindingId, Placement, ProcessId, Rank, Visibility }
 
-pub data Process { visibility: Visibility, reported: Placement? = none }
+pub data Process { visibility: Visibility, memory: Int, reported: Placement? = none }
 pub data Binding { client: ProcessId, service: ProcessId, cap: Rank }
 
 pub data Model {
