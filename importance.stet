@@ -64,6 +64,9 @@ pub type Manager {
   graph: Graph = Graph(),
   roster: Roster = Roster(),
   changes: Changes = Changes(),
+
+  // How many times a process's rank has been recomputed so far, as a measure of the work done.
+  pub readonly recomputed: Int = 0,
 }
 
 pub fn Manager.new() -> Manager { Manager {} }
@@ -232,6 +235,7 @@ pub fn Manager.explain(self, process: ProcessId) -> Text fails NoSuchProcess {
 
 // This waits until the graph has settled, so a rank that dips during a repair moves nobody.
 fn Manager.place_touched(edit self) {
+  @recomputed += @graph.touched.size
   for slot in @graph.touched {
     standing = @graph.standing(slot)
     @roster.update(slot, standing)
