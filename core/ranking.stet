@@ -259,3 +259,36 @@ fn Graph.best_improvement(self, process: u32) -> u32? {
 
   none
 }
+
+// What holds between changes. It only compares neighbors, but proved.stet shows that it leaves just
+// one possible rank for each process.
+pub spec fn Graph.is_settled(self) -> Bool {
+  (every edge in @edges { @is_honored(edge) })
+    and every process in 0..@nodes.size { @is_justified(process) }
+}
+
+// The service has at least what the binding passes.
+pub spec fn Graph.is_honored(self, edge: Edge) -> Bool {
+  edge.client < @nodes.size
+    and edge.service < @nodes.size
+    and Int(edge.passed) == min(@level(edge.client), Int(edge.cap))
+    and @level(edge.service) >= Int(edge.passed)
+}
+
+// The process has its own rank, or else just what a binding from a stronger process passes it.
+pub spec fn Graph.is_justified(self, process: Int) -> Bool {
+  Node { visibility, standing } = @nodes.get(process) else return false
+  support = standing.support else return standing.rank == visibility.rank and standing.depth == 0
+  edge = @edges.get(support) else return false
+  client = @nodes.get(edge.client) else return false
+  edge.service == process
+    and edge.passed == standing.rank
+    and standing.rank.outranks(visibility.rank)
+    and client.standing.is_stronger_than(standing)
+    and (standing.depth == 0) == client.standing.rank.outranks(standing.rank)
+}
+
+// A process's rank as a number.
+pub spec fn Graph.level(self, process: Int) -> Int {
+  if @nodes.get(process) is some(node) { Int(node.standing.rank) } else { 0 }
+}
