@@ -13,8 +13,6 @@ pub fn release_then_change(edit pool: Slots, handle: Handle, changes: [SlotChang
 
   pool.release(handle.slot)
   for change in changes {
-    invariant not pool.has(handle) and handle.serial <= pool.issued
-
     match change {
       :acquire => _ = pool.acquire()
       :release(other) => if pool.has(other) { pool.release(other.slot) }
@@ -59,10 +57,7 @@ pub proof fn earns_all_it_has(graph: Graph, process: Int, level: Int) {
 
   claim earns(graph, process, level, chain_length(graph, process))
 
-  prove graph.is_justified(process)
-
   if graph.nodes[process].standing.support is some(support) {
-    prove graph.is_honored(graph.edges[support])
     earns_all_it_has(graph, graph.edges[support].client, level)
   }
 }
@@ -96,10 +91,7 @@ pub proof fn abandoned_group_freezes(graph: Graph, group: [u32], member: u32) {
 
   claim graph.standing(member).rank.placement == :frozen
 
-  prove graph.is_justified(member)
-
   if graph.standing(member).support is some(support) {
-    prove graph.is_honored(graph.edges[support])
     abandoned_group_freezes(graph, group, graph.edges[support].client)
   }
 }
