@@ -12,3 +12,13 @@
 5. The chain given for a process is real: it starts at a process that has its rank by its own visibility, follows bindings that exist, and passes exactly the rank that it explains.
 6. A change recomputes only the part of the graph that it affects.
 7. The id of a process or a binding that's gone never refers to another one.
+
+## Other rules
+- "Affected" in rule 6 means that the process's rank rises, or that its chain ran through what changed. Such a process may be recomputed and end up with the rank that it had.
+- A process whose chain comes from a client of the same rank isn't ended before that client. Of the others at the lowest rank, the one that has been in that state longest goes first, whatever its size.
+- A process that would free no memory is still ended before a more important one.
+- Stopping or ending a process removes its bindings in both directions. Nothing restarts a service for its clients.
+- `take_changes` leaves out processes that are gone, and any move that was undone since it was last called.
+- Several processes may be focused at once. A process may bind itself, to no effect, or bind one service several times, and each binding counts until it's removed.
+- A new hidden process is frozen until something important binds it.
+- A process's own visibility is its chain if that's enough for its rank. Otherwise the chain is any that justifies the rank, and can depend on the order of earlier changes.
