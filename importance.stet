@@ -92,7 +92,8 @@ pub fn Manager.start(
 pub fn Manager.stop(edit self, process: ProcessId) -> ignorable Bool {
   if not @has(process) { return false }
   slot = process.handle.slot
-  @graph.remove_process(slot, binding => @binding_slots.release(binding))
+  @graph.remove_process(slot)
+  for binding in @graph.dropped { @binding_slots.release(binding) }
   @place_touched()
   @roster.remove(slot)
   @changes.remove(slot)
@@ -209,7 +210,7 @@ pub fn Manager.reclaim(edit self, wanted: Size, up_to: Rank = :perceptible) -> R
 pub fn Manager.chain(self, process: ProcessId) -> Chain fails NoSuchProcess {
   var slot = @slot_of(process), links = List<Link>()
   while @graph.standing(slot).support is some(support) {
-    edge = @graph.edges[support]
+    edge = @graph.bindings.edges[support]
     binding = BindingId { handle: @binding_slots.handle_at(support) }
     links.push(Link { binding, service: @id_at(slot), cap: edge.cap, rank: edge.passed })
     slot = edge.client

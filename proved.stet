@@ -27,7 +27,7 @@ pub spec fn earns(graph: Graph, process: Int, level: Int, rounds: Int) -> Bool {
 
   node = graph.nodes.get(process) else return false
   Int(node.visibility.rank) >= level
-    or (rounds > 0 and any edge in graph.edges {
+    or (rounds > 0 and any edge in graph.bindings.edges {
       edge.service == process
         and Int(edge.cap) >= level
         and earns(graph, edge.client, level, rounds - 1)
@@ -42,7 +42,7 @@ pub proof fn has_all_it_earns(graph: Graph, process: Int, level: Int, rounds: In
   claim if earns(graph, process, level, rounds) { graph.level(process) >= level }
 
   if rounds > 0 {
-    prove every edge in graph.edges {
+    prove every edge in graph.bindings.edges {
       if earns(graph, edge.client, level, rounds - 1) { graph.level(edge.client) >= level }
     } by {
       has_all_it_earns(graph, edge.client, level, rounds - 1)
@@ -58,7 +58,7 @@ pub proof fn earns_all_it_has(graph: Graph, process: Int, level: Int) {
   claim earns(graph, process, level, chain_length(graph, process))
 
   if graph.nodes[process].standing.support is some(support) {
-    earns_all_it_has(graph, graph.edges[support].client, level)
+    earns_all_it_has(graph, graph.bindings.edges[support].client, level)
   }
 }
 
@@ -69,7 +69,7 @@ spec fn chain_length(graph: Graph, process: Int) -> Int {
 
   if not graph.is_justified(process) { return 0 }
   support = graph.nodes[process].standing.support else return 0
-  1 + chain_length(graph, graph.edges[support].client)
+  1 + chain_length(graph, graph.bindings.edges[support].client)
 }
 
 // A number that falls at each step from a process to the client that supports it.
@@ -83,7 +83,7 @@ spec fn weakness(graph: Graph, process: Int) -> Int {
 pub proof fn abandoned_group_freezes(graph: Graph, group: [u32], member: u32) {
   require graph.is_settled(), group.has(member)
   require every process in group { graph.nodes.get(process)?.visibility == :hidden }
-  require every edge in graph.edges {
+  require every edge in graph.bindings.edges {
     if group.has(edge.service) and not group.has(edge.client) { edge.passed == :unneeded }
   }
 
@@ -92,7 +92,7 @@ pub proof fn abandoned_group_freezes(graph: Graph, group: [u32], member: u32) {
   claim graph.standing(member).rank.placement == :frozen
 
   if graph.standing(member).support is some(support) {
-    abandoned_group_freezes(graph, group, graph.edges[support].client)
+    abandoned_group_freezes(graph, group, graph.bindings.edges[support].client)
   }
 }
 
@@ -100,7 +100,7 @@ pub proof fn abandoned_group_freezes(graph: Graph, group: [u32], member: u32) {
 pub proof fn helpers_keep_up(graph: Graph, path: [u32], at: Int) {
   require graph.is_settled(), 0 <= at < path.size
   require every step in 1..path.size {
-    any edge in graph.edges {
+    any edge in graph.bindings.edges {
       edge.client == path[step - 1] and edge.service == path[step] and edge.cap == :focused
     }
   }

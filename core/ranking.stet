@@ -8,7 +8,7 @@
 // own rank. Only when no doubts remain do the reset ones take the best offer that's left, so the
 // members of a cycle can't vouch for each other.
 
-import ./lists { Lists }
+import ./bindings { Bindings, Edge }
 import ./ranks { Rank, Visibility, passed_rank, rank_count }
 import ./slots { put }
 
@@ -31,9 +31,6 @@ pub fn Standing.is_stronger_than(self, other: Standing) -> Bool {
 
 pub data Node { visibility: Visibility, standing: Standing }
 
-// `passed` is the rank that the binding passes now.
-pub data Edge { client: u32, service: u32, cap: Rank, passed: Rank }
-
 // A process that has lost the reason for this standing.
 type Doubt { process: u32, standing: Standing }
 
@@ -41,15 +38,13 @@ fn is_more_urgent(a: Doubt, b: Doubt) -> Bool { a.standing.is_stronger_than(b.st
 
 pub type Graph {
   pub readonly nodes: List<Node> = [],
-  pub readonly edges: List<Edge> = [],
+  pub readonly bindings: Bindings = Bindings(),
 
   // The processes whose standing the latest change recomputed, some of them more than once.
   pub readonly touched: List<u32> = [],
 
-  // Each client has one list of bindings. Each service has one for every rank that may be passed,
-  // so that it finds its best offer without looking at a crowd of idle clients.
-  outgoing: Lists = Lists(),
-  incoming: Lists = Lists(),
+  // The bindings that went with the process that was removed last.
+  pub readonly dropped: List<u32> = [],
 
   // For each rank, the processes that rose to it and have yet to pass it on.
   risen: List<List<u32>> = List.filled(rank_count, List<u32>()),
@@ -64,19 +59,14 @@ pub fn Graph.standing(self, process: u32) -> Standing { @nodes[process].standing
 pub fn Graph.add_process(edit self, process: u32, visibility: Visibility) {
   @touched.clear()
   put(edit @nodes, process, Node { visibility, standing: Standing { rank: visibility.rank } })
-  @outgoing.grow_lists(@nodes.size)
-  @incoming.grow_lists(@nodes.size * rank_count)
+  @bindings.grow(@nodes.size)
 }
 
 // The number must be the next new one, or that of a binding that was removed.
 pub fn Graph.add_binding(edit self, binding: u32, client: u32, service: u32, cap: Rank) {
   @touched.clear()
   passed = passed_rank(@standing(client).rank, cap)
-  put(edit @edges, binding, Edge { client, service, cap, passed })
-  @outgoing.grow_items(@edges.size)
-  @incoming.grow_items(@edges.size)
-  @outgoing.push(client, binding)
-  @incoming.push(incoming_list(service, passed), binding)
+  @bindings.add(binding, Edge { client, service, cap, passed })
   @raise_through(binding)
   @spread()
 }
@@ -99,22 +89,20 @@ pub fn Graph.set_visibility(edit self, process: u32, visibility: Visibility) {
 
 pub fn Graph.remove_binding(edit self, binding: u32) {
   @touched.clear()
-  @unlink(binding)
-  service = @edges[binding].service
+  @bindings.remove(binding)
+  service = @bindings.edges[binding].service
   if @standing(service).support == binding {
     @doubt(service)
     @repair()
   }
 }
 
-// Removes a process along with its bindings in both directions, and reports each of those.
-pub fn Graph.remove_process(edit self, process: u32, on_removed: fn(u32)) {
+// Removes a process along with its bindings in both directions, and lists those in `dropped`.
+pub fn Graph.remove_process(edit self, process: u32) {
   @touched.clear()
+  @dropped.clear()
   for rank in Rank.all {
-    while @incoming.first(incoming_list(process, rank)) is some(binding) {
-      @unlink(binding)
-      on_removed(binding)
-    }
+    while @bindings.first_into(process, rank) is some(binding) { @drop(binding) }
   }
 
   @nodes[process].visibility = :hidden
@@ -122,25 +110,17 @@ pub fn Graph.remove_process(edit self, process: u32, on_removed: fn(u32)) {
   @repair()
 
   // These pass nothing now, so they support nobody.
-  while @outgoing.first(process) is some(binding) {
-    @unlink(binding)
-    on_removed(binding)
-  }
+  while @bindings.first_from(process) is some(binding) { @drop(binding) }
 }
 
-// The binding's row stays until its number is reused, and passes nothing.
-fn Graph.unlink(edit self, binding: u32) {
-  edge = @edges[binding]
-  @outgoing.remove(edge.client, binding)
-  @incoming.remove(incoming_list(edge.service, edge.passed), binding)
-  @edges[binding] = Edge { ..edge, cap: :unneeded, passed: :unneeded }
+fn Graph.drop(edit self, binding: u32) {
+  @bindings.remove(binding)
+  @dropped.push(binding)
 }
-
-fn incoming_list(service: u32, passed: Rank) -> Int { Int(service) * rank_count + Int(passed) }
 
 // The standing that a binding's service would have with that binding as its support.
 fn Graph.offer(self, binding: u32) -> Standing {
-  edge = @edges[binding]
+  edge = @bindings.edges[binding]
   client = @standing(edge.client)
   rank = passed_rank(client.rank, edge.cap)
   Standing { rank, support: binding, depth: if rank == client.rank { client.depth + 1 } else { 0 } }
@@ -153,16 +133,12 @@ fn Graph.assign(edit self, process: u32, standing: Standing) {
 
 // Records what a binding passes, now that its client has this rank.
 fn Graph.update_passed(edit self, binding: u32, client_rank: Rank) {
-  edit edge = @edges[binding]
-  passed = passed_rank(client_rank, edge.cap)
-  from = incoming_list(edge.service, edge.passed)
-  @incoming.move(binding, from, incoming_list(edge.service, passed))
-  edge.passed = passed
+  @bindings.set_passed(binding, passed_rank(client_rank, @bindings.edges[binding].cap))
 }
 
 // Gives a binding's service the rank that it offers, if that's an improvement.
 fn Graph.raise_through(edit self, binding: u32) {
-  service = @edges[binding].service
+  service = @bindings.edges[binding].service
   current = @standing(service)
   offer = @offer(binding)
   if offer.rank.outranks(current.rank) {
@@ -192,9 +168,9 @@ fn Graph.spread(edit self) {
 }
 
 fn Graph.raise_services(edit self, client: u32, rank: Rank) {
-  var next = @outgoing.first(client)
+  var next = @bindings.first_from(client)
   while next is some(binding) {
-    next = @outgoing.after(binding)
+    next = @bindings.next_from(binding)
     @update_passed(binding, rank)
     @raise_through(binding)
   }
@@ -225,11 +201,11 @@ fn Graph.repair(edit self) {
 // Finds an offer that's as strong as the standing in doubt. A weaker one won't do, even at the same
 // rank, since it might come from a process that this one supports.
 fn Graph.other_support(self, doubt: Doubt) -> Standing? {
-  var next = @incoming.first(incoming_list(doubt.process, doubt.standing.rank))
+  var next = @bindings.first_into(doubt.process, doubt.standing.rank)
   while next is some(binding) {
     offer = @offer(binding)
     if not doubt.standing.is_stronger_than(offer) { return offer }
-    next = @incoming.after(binding)
+    next = @bindings.next_into(binding)
   }
 
   none
@@ -239,11 +215,11 @@ fn Graph.other_support(self, doubt: Doubt) -> Standing? {
 fn Graph.reset(edit self, process: u32) {
   rank = @nodes[process].visibility.rank
   @assign(process, Standing { rank })
-  var next = @outgoing.first(process)
+  var next = @bindings.first_from(process)
   while next is some(binding) {
-    next = @outgoing.after(binding)
+    next = @bindings.next_from(binding)
     @update_passed(binding, rank)
-    service = @edges[binding].service
+    service = @bindings.edges[binding].service
     current = @standing(service)
     if current.support == binding and current.is_stronger_than(@offer(binding)) { @doubt(service) }
   }
@@ -254,7 +230,7 @@ fn Graph.best_improvement(self, process: u32) -> u32? {
   current = @standing(process).rank
   for rank in reverse Rank.all {
     if rank == current { break }
-    if @incoming.first(incoming_list(process, rank)) is some(binding) { return binding }
+    if @bindings.first_into(process, rank) is some(binding) { return binding }
   }
 
   none
@@ -263,7 +239,7 @@ fn Graph.best_improvement(self, process: u32) -> u32? {
 // What holds between changes. It only compares neighbors, but proved.stet shows that it leaves just
 // one possible rank for each process.
 pub spec fn Graph.is_settled(self) -> Bool {
-  (every edge in @edges { @is_honored(edge) })
+  (every edge in @bindings.edges { @is_honored(edge) })
     and every process in 0..@nodes.size { @is_justified(process) }
 }
 
@@ -279,7 +255,7 @@ pub spec fn Graph.is_honored(self, edge: Edge) -> Bool {
 pub spec fn Graph.is_justified(self, process: Int) -> Bool {
   Node { visibility, standing } = @nodes.get(process) else return false
   support = standing.support else return standing.rank == visibility.rank and standing.depth == 0
-  edge = @edges.get(support) else return false
+  edge = @bindings.edges.get(support) else return false
   client = @nodes.get(edge.client) else return false
   edge.service == process
     and edge.passed == standing.rank

@@ -25,13 +25,13 @@ test "every change leaves the graph settled" (seed: u32) {
     graph.set_visibility(process, any_visibility(edit rng))
     claim graph.is_settled()
 
-    replaced = u32(rng.below(graph.edges.size))
+    replaced = u32(rng.below(graph.bindings.edges.size))
     graph.remove_binding(replaced)
     claim graph.is_settled()
 
-    var removed: List<u32> = [replaced]
     restarted = any_process(edit rng)
-    graph.remove_process(restarted, binding => removed.push(binding))
+    graph.remove_process(restarted)
+    removed = [replaced] + graph.dropped
     claim graph.is_settled()
 
     graph.add_process(restarted, any_visibility(edit rng))
