@@ -3,19 +3,21 @@
 ## Open questions about the spec
 - **May memory pressure end what's on screen?** The spec orders the ending, but doesn't say where it stops, and a payment's helpers "must survive". So by default nothing ranked `visible` or `focused` is ended, even if too little is freed. A caller can lift that.
 - **May a cap pass nothing at all?** We allow it: a cap of `unneeded` declares a use that doesn't protect the service, which can then be frozen while its client runs.
+- **Who goes first when equals wait for each other?** A process normally outlasts a client of the same rank that its chain comes from, and rule 4 makes a helper outlast its app. In a cycle of bindings these can conflict, as when a backup gets its rank through its own helper. Rule 4 wins: once everything at the lowest rank is waiting, the apps go first, even one that isn't in the cycle.
 
 ## Rules that must always hold
 1. After any change, every process has exactly the rank that a full recalculation would give it.
 2. A cycle of services can't keep itself important once its outside client leaves.
 3. Under memory pressure, no process is ended while a less important one remains.
-4. The hidden helpers that the app I'm using depends on, through bindings with no cap, are never frozen, and are never ended while that app lives.
+4. The hidden helpers that an app depends on, through bindings with no cap, are never frozen, and are never ended while that app lives. An app is any process that isn't hidden.
 5. The chain given for a process is real: it starts at a process that has its rank by its own visibility, follows bindings that exist, and passes exactly the rank that it explains.
 6. A change recomputes only the part of the graph that it affects.
 7. The id of a process or a binding that's gone never refers to another one.
 
 ## Other rules
 - "Affected" in rule 6 means that the process's rank rises, or that its chain ran through what changed. Such a process may be recomputed and end up with the rank that it had.
-- A process whose chain comes from a client of the same rank isn't ended before that client. Of the others at the lowest rank, the one that has been in that state longest goes first, whatever its size.
+- A process waits to be ended while its chain comes from a client of the same rank. A hidden one also waits while another process that isn't frozen binds it with no cap. Of the processes at the lowest rank that aren't waiting, the one that has been in that state longest goes first, whatever its size.
+- If all of them are waiting, which takes a cycle, an app goes first, or else a hidden process whose rank comes straight through a cap. Again it's the one that has been in that state longest.
 - A process that would free no memory is still ended before a more important one.
 - Stopping or ending a process removes its bindings in both directions. Nothing restarts a service for its clients.
 - `take_changes` leaves out processes that are gone, and any move that was undone since it was last called.

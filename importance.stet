@@ -82,7 +82,7 @@ pub fn Manager.start(
   handle = @process_slots.acquire()
   put(edit @processes, handle.slot, Process { name, memory })
   @graph.add_process(handle.slot, visibility)
-  @roster.add(handle.slot, @graph.standing(handle.slot))
+  @roster.add(handle.slot, visibility.rank, :ready)
   @changes.add(handle.slot, visibility.rank.placement)
   ProcessId { handle }
 }
@@ -238,9 +238,13 @@ pub fn Manager.explain(self, process: ProcessId) -> Text fails NoSuchProcess {
 fn Manager.place_touched(edit self) {
   @recomputed += @graph.touched.size
   for slot in @graph.touched {
-    standing = @graph.standing(slot)
-    @roster.update(slot, standing)
-    @changes.update(slot, standing.rank.placement)
+    rank = @graph.standing(slot).rank
+    @roster.update(slot, rank, @graph.turn(slot))
+    @changes.update(slot, rank.placement)
+  }
+
+  for slot in @graph.requeued {
+    @roster.update(slot, @graph.standing(slot).rank, @graph.turn(slot))
   }
 }
 

@@ -31,6 +31,18 @@ pub fn Standing.is_stronger_than(self, other: Standing) -> Bool {
 
 pub data Node { visibility: Visibility, standing: Standing }
 
+// Processes of one rank are ended in this order. An app is any process that isn't hidden, and all
+// the apps come before any helper that one of them may be using.
+pub type Turn =
+  // It waits for nobody.
+  | ready
+  // An app whose rank comes from a client of the same rank.
+  | dependent_app
+  // A hidden process whose rank comes through a cap, but which another holds.
+  | held_helper
+  // A hidden process whose rank comes from a client of the same rank.
+  | dependent_helper
+
 // A process that has lost the reason for this standing.
 type Doubt { process: u32, standing: Standing }
 
@@ -43,7 +55,10 @@ pub type Graph {
   // The processes whose standing the latest change recomputed, some of them more than once.
   pub readonly touched: List<u32> = [],
 
-  // The bindings that went with the process that was removed last.
+  // The processes whose turn it may have altered in another way.
+  pub readonly requeued: List<u32> = [],
+
+  // The bindings that it removed along with a process.
   pub readonly dropped: List<u32> = [],
 
   // For each rank, the processes that rose to it and have yet to pass it on.
@@ -55,25 +70,38 @@ pub fn Graph.new() -> Graph { Graph {} }
 
 pub fn Graph.standing(self, process: u32) -> Standing { @nodes[process].standing }
 
+pub fn Graph.turn(self, process: u32) -> Turn {
+  Node { visibility, standing } = @nodes[process]
+  if standing.support is none { return :ready }
+  if visibility != :hidden {
+    return if standing.depth > 0 { :dependent_app } else { :ready }
+  }
+
+  if standing.depth > 0 { return :dependent_helper }
+  if @bindings.is_held(process) { :held_helper } else { :ready }
+}
+
 // The number must be the next new one, or that of a process that was removed.
 pub fn Graph.add_process(edit self, process: u32, visibility: Visibility) {
-  @touched.clear()
+  @begin_change()
   put(edit @nodes, process, Node { visibility, standing: Standing { rank: visibility.rank } })
   @bindings.grow(@nodes.size)
 }
 
 // The number must be the next new one, or that of a binding that was removed.
 pub fn Graph.add_binding(edit self, binding: u32, client: u32, service: u32, cap: Rank) {
-  @touched.clear()
+  @begin_change()
   passed = passed_rank(@standing(client).rank, cap)
   @bindings.add(binding, Edge { client, service, cap, passed })
+  @requeue_if_capped(service)
   @raise_through(binding)
   @spread()
 }
 
 pub fn Graph.set_visibility(edit self, process: u32, visibility: Visibility) {
-  @touched.clear()
+  @begin_change()
   @nodes[process].visibility = visibility
+  @requeued.push(process)
   own_rank = visibility.rank
   current = @standing(process)
   if own_rank.outranks(current.rank) {
@@ -88,8 +116,8 @@ pub fn Graph.set_visibility(edit self, process: u32, visibility: Visibility) {
 }
 
 pub fn Graph.remove_binding(edit self, binding: u32) {
-  @touched.clear()
-  @bindings.remove(binding)
+  @begin_change()
+  @unlink(binding)
   service = @bindings.edges[binding].service
   if @standing(service).support == binding {
     @doubt(service)
@@ -99,8 +127,7 @@ pub fn Graph.remove_binding(edit self, binding: u32) {
 
 // Removes a process along with its bindings in both directions, and lists those in `dropped`.
 pub fn Graph.remove_process(edit self, process: u32) {
-  @touched.clear()
-  @dropped.clear()
+  @begin_change()
   for rank in Rank.all {
     while @bindings.first_into(process, rank) is some(binding) { @drop(binding) }
   }
@@ -113,9 +140,27 @@ pub fn Graph.remove_process(edit self, process: u32) {
   while @bindings.first_from(process) is some(binding) { @drop(binding) }
 }
 
+fn Graph.begin_change(edit self) {
+  @touched.clear()
+  @requeued.clear()
+  @dropped.clear()
+}
+
 fn Graph.drop(edit self, binding: u32) {
-  @bindings.remove(binding)
+  @unlink(binding)
   @dropped.push(binding)
+}
+
+fn Graph.unlink(edit self, binding: u32) {
+  service = @bindings.edges[binding].service
+  @bindings.remove(binding)
+  @requeue_if_capped(service)
+}
+
+// If a service's rank comes through a cap, any of its bindings may decide its turn.
+fn Graph.requeue_if_capped(edit self, service: u32) {
+  standing = @standing(service)
+  if standing.depth == 0 and standing.support is not none { @requeued.push(service) }
 }
 
 // The standing that a binding's service would have with that binding as its support.
@@ -132,8 +177,12 @@ fn Graph.assign(edit self, process: u32, standing: Standing) {
 }
 
 // Records what a binding passes, now that its client has this rank.
-fn Graph.update_passed(edit self, binding: u32, client_rank: Rank) {
-  @bindings.set_passed(binding, passed_rank(client_rank, @bindings.edges[binding].cap))
+inline fn Graph.update_passed(edit self, binding: u32, client_rank: Rank) {
+  edge = @bindings.edges[binding]
+  passed = passed_rank(client_rank, edge.cap)
+  if passed == edge.passed { return }
+  @bindings.set_passed(binding, passed)
+  @requeue_if_capped(edge.service)
 }
 
 // Gives a binding's service the rank that it offers, if that's an improvement.

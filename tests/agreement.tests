@@ -83,8 +83,9 @@ fn Trial.reclaim(edit self, wanted: Size, up_to: Rank) {
     expect levels[ended.process] == level(ended.rank) and ended.memory == process.memory
     expect freed < wanted and level(ended.rank) <= level(up_to)
 
-    // A focused app's helper is never the one to go.
+    // A focused app's helper is never the one to go, and nor is any that a living app depends on.
     expect ended.rank != :focused or process.visibility == :focused
+    expect not @model.helpers().has(ended.process)
     freed += process.memory
     @model.remove(ended.process)
   }
@@ -118,6 +119,9 @@ fn Trial.compare(self) {
     }
   }
 
+  helpers = @model.helpers()
+  expect helpers.all(helper => @phone.placement(helper) != :frozen)
+  expect not helpers.any(helper => @phone.next_to_end() == helper)
   expect @binding_ids.all(binding => @phone.is_bound(binding) == @model.bindings.has(binding))
   for placement in Placement.all {
     members = @phone.members(placement)

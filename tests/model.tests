@@ -50,6 +50,23 @@ pub fn Model.levels(self) -> Map<ProcessId, Int> {
   }
 }
 
+// The hidden processes that an app which isn't hidden reaches through bindings with no cap.
+pub fn Model.helpers(self) -> List<ProcessId> {
+  var reached = @processes.keys().filter(id => @processes[id].visibility != :hidden), done = 0
+  app_count = reached.size
+  while done < reached.size {
+    for _, binding in @bindings {
+      if binding.client == reached[done] and binding.cap == :focused {
+        reached.push_unique(binding.service)
+      }
+    }
+
+    done += 1
+  }
+
+  reached[app_count..]
+}
+
 pub fn Model.remove(edit self, process: ProcessId) -> ignorable Bool {
   @bindings.retain((_, binding) => binding.client != process and binding.service != process)
   @processes.swap_remove(process) is not none
