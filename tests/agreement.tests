@@ -4,6 +4,7 @@ import importance {
 }
 import random
 import ./model { Binding, Model, Process, level, own_level, placement_at }
+import ./order { Order }
 
 // A u8 picks one of the processes or bindings that exist.
 type Step =
@@ -19,6 +20,7 @@ type Step =
 type Trial {
   phone: Manager = Manager(),
   model: Model = Model {},
+  order: Order = Order(),
 
   // Every id that has been issued, including those that are gone.
   process_ids: List<ProcessId> = [],
@@ -32,6 +34,11 @@ fn picked<T: Copy>(choices: [T], pick: u8) -> T? {
 fn Trial.process(self, pick: u8) -> ProcessId? { picked(@model.processes.keys(), pick) }
 
 fn Trial.apply(edit self, step: Step) {
+  @change_both(step)
+  @order.observe(@phone, @model)
+}
+
+fn Trial.change_both(edit self, step: Step) {
   match step {
     :start(visibility) => {
       process = @phone.start("app", visibility, memory: 100)
@@ -72,8 +79,10 @@ fn Trial.apply(edit self, step: Step) {
   }
 }
 
-// Replays the endings in the model, with a full recalculation before each.
+// Replays the endings in the model, with a full recalculation before each. A copy of the manager
+// takes them one at a time, to show what the order was in between.
 fn Trial.reclaim(edit self, wanted: Size, up_to: Rank) {
+  var replay = copy @phone
   reclaimed = @phone.reclaim(wanted, up_to)
   var freed = 0
   for ended in reclaimed.ended {
@@ -87,7 +96,10 @@ fn Trial.reclaim(edit self, wanted: Size, up_to: Rank) {
     expect ended.rank != :focused or process.visibility == :focused
     expect not @model.helpers().has(ended.process)
     freed += process.memory
+    expect replay.next_to_end() == ended.process
+    replay.stop(ended.process)
     @model.remove(ended.process)
+    @order.observe(replay, @model)
   }
 
   expect reclaimed.shortfall == max(wanted - freed, 0)
@@ -183,6 +195,30 @@ test "a long run agrees with a full recalculation" (seed: u32) {
   var rng = random.new(seed), trial = Trial {}
   trial.run(List.filled(rng.between(2, 20), Step.start(:hidden)))
   trial.run(List.filled_by(300, _ => random_step(edit rng)))
+}
+
+// A focused app caps many services at one rank, which gives ties and cycles of every kind there.
+test "equals are ended in order, and never before an app that depends on them" (seed: u32) {
+  set_time_limit(120s)
+  var rng = random.new(seed), trial = Trial {}
+  tied = Visibility.all[rng.between(1, 3)]
+  visibilities = [Visibility.hidden, :hidden, :hidden, :working, tied]
+  count = rng.between(3, 10)
+  trial.run([:start(:focused)])
+  trial.run(List.filled(count, Step.start(:hidden)))
+  for _ in 0..5 * count {
+    service = u8(rng.between(1, count))
+    step: Step = match rng.below(10) {
+      0..=2 => :bind(0, service, tied.rank)
+      3..=6 => :bind(u8(rng.between(1, count)), service, :focused)
+      7 => :unbind(u8(rng.below(256)))
+      else => :show(service, visibilities[rng.below(visibilities.size)])
+    }
+
+    trial.run([step])
+  }
+
+  while not trial.model.processes.is_empty() { trial.run([:reclaim(255, :focused)]) }
 }
 
 test "every graph of three processes and two kinds of binding agrees as its apps come and go" {

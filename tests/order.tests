@@ -1,0 +1,51 @@
+// A plain version of the order of ending among equals, as NOTES.md gives it.
+import importance { Chain, Manager, ProcessId }
+import ./model { Model, level, own_level }
+
+// In the order that they go. A process that waits only goes if a cycle leaves no other.
+type Wait = not_waiting | waiting_app | waiting_at_cap | waiting_helper
+
+data State { level: Int, wait: Wait }
+data Spell { state: State, since: Int }
+
+// Each process's state, and the change that put it there.
+pub type Order { spells: Map<ProcessId, Spell> = Map(), changes: Int = 0 }
+
+pub fn Order.new() -> Order { Order {} }
+
+// Call this after each change. A process may have any of several chains, so they're the manager's.
+pub fn Order.observe(edit self, phone: Manager, model: Model) {
+  levels = model.levels()
+  @changes += 1
+  @spells.retain((process, _) => levels.has(process))
+  for process, rank_level in levels {
+    state = State { level: rank_level, wait: wait_of(process, phone.chain(process), model, levels) }
+    if @spells.get(process)?.state != state { @spells[process] = Spell { state, since: @changes } }
+  }
+
+  // The processes that one change put in the same state may go in any order.
+  expect phone.next_to_end().map(process => place(@spells[process]))
+    == @spells.map((_, spell) => place(spell)).min()
+}
+
+fn place(spell: Spell) -> (Int, Int, Int) {
+  (spell.state.level, Int(spell.state.wait), spell.since)
+}
+
+fn wait_of(process: ProcessId, chain: Chain, model: Model, levels: Map<ProcessId, Int>) -> Wait {
+  along = [own_level(chain.visibility)] + chain.links.map(link => level(link.rank))
+  follows_an_equal = along.size > 1 and along[along.size - 2] == levels[process]
+  if model.processes[process].visibility != :hidden {
+    return if follows_an_equal { :waiting_app } else { :not_waiting }
+  }
+
+  if follows_an_equal { return :waiting_helper }
+  is_in_use = model.bindings.any((_, binding) => {
+    binding.service == process
+      and binding.client != process
+      and binding.cap == :focused
+      and levels[binding.client] > 0
+  })
+
+  if is_in_use { :waiting_at_cap } else { :not_waiting }
+}
