@@ -15,7 +15,7 @@
 7. The id of a process or a binding that's gone never refers to another one.
 
 ## Other rules
-- "Affected" in rule 6 means that the process's rank rises, or that its chain ran through what changed. Such a process may be recomputed and end up with the rank that it had.
+- "Affected" in rule 6 means that the process's rank rises, or that its chain ran through what changed: the binding that was removed, the process that was stopped or given a visibility, or a process whose rank rises. Such a process may be recomputed and end up with the rank that it had.
 - A process waits to be ended while its chain comes from a client of the same rank. A hidden one also waits while another process that isn't frozen binds it with no cap. Of the processes at the lowest rank that aren't waiting, the one that has been in that state longest goes first, whatever its size.
 - If all of them are waiting, which takes a cycle, an app goes first, or else a hidden process whose rank comes straight through a cap. Again it's the one that has been in that state longest.
 - A process that would free no memory is still ended before a more important one.

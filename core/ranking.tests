@@ -43,3 +43,55 @@ test "every change leaves the graph settled" (seed: u32) {
     }
   }
 }
+
+// What a change is made to: a process's visibility or life, or a binding.
+type Target = process(u32) | binding(u32)
+
+// Whether a change affects a process, as NOTES.md defines that for rule 6.
+fn is_affected(process: u32, target: Target, before: Graph, after: Graph) -> Bool {
+  var link = process
+  loop {
+    has_risen = after.standing(link).rank.outranks(before.standing(link).rank)
+    if has_risen or target == :process(link) { return true }
+    support = before.standing(link).support else return false
+    if target == :binding(support) { return true }
+    link = before.bindings.edges[support].client
+  }
+}
+
+fn Graph.expect_local(edit self, target: Target, change: fn(edit Graph)) {
+  before = copy self
+  change(edit self)
+  for process in u32(0)..process_count {
+    // At worst it's reset, rises to each of the four ranks above that, and has its depth lowered.
+    limit = if is_affected(process, target, before, self) { 6 } else { 0 }
+    times = @touched.count(each => each == process)
+    expect times <= limit
+    expect times > 0 or @standing(process) == before.standing(process)
+  }
+}
+
+test "a change recomputes only the processes that it affects" (seed: u32) {
+  set_time_limit(120s)
+  var graph = Graph(), rng = random.new(seed)
+  for process in 0..process_count { graph.add_process(u32(process), any_visibility(edit rng)) }
+  var unused = List.filled_by(rng.between(4, 24), binding => u32(binding))
+  for _ in 0..30 {
+    for binding in unused {
+      graph.expect_local(:binding(binding), (edit each) => each.bind_at_random(edit rng, binding))
+    }
+
+    shown = any_process(edit rng)
+    visibility = any_visibility(edit rng)
+    graph.expect_local(:process(shown), (edit each) => each.set_visibility(shown, visibility))
+
+    replaced = u32(rng.below(graph.bindings.edges.size))
+    graph.expect_local(:binding(replaced), (edit each) => each.remove_binding(replaced))
+
+    restarted = any_process(edit rng)
+    graph.expect_local(:process(restarted), (edit each) => each.remove_process(restarted))
+    unused = [replaced] + graph.dropped
+    graph.add_process(restarted, any_visibility(edit rng))
+    expect graph.touched.is_empty()
+  }
+}

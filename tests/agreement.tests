@@ -34,8 +34,28 @@ fn picked<T: Copy>(choices: [T], pick: u8) -> T? {
 fn Trial.process(self, pick: u8) -> ProcessId? { picked(@model.processes.keys(), pick) }
 
 fn Trial.apply(edit self, step: Step) {
+  before = copy self
   @change_both(step)
   @order.observe(@phone, @model)
+
+  // A reclaim is many changes, and a process's chain may move between them.
+  if step is not :reclaim(_, _) { @check_work(step, before) }
+}
+
+// The work that the manager reports covers each rank that moved, and at most six recomputations of
+// each process that was affected. core/ranking.tests checks just which ones those were.
+fn Trial.check_work(self, step: Step, before: Trial) {
+  (was, now) = (before.model.levels(), @model.levels())
+  shown = if step is :show(pick, _) { @process(pick) } else { none }
+  changed = was.keys().filter(id => shown == id or not now.has(id) or now[id] > was[id])
+  affected = was.count((id, _) => {
+    chain = before.phone.chain(id)
+    changed.has(chain.source)
+      or chain.links.any(link => changed.has(link.service) or not @model.bindings.has(link.binding))
+  })
+
+  moved = was.count((id, rank_level) => now.has(id) and now[id] != rank_level)
+  expect moved <= @phone.recomputed - before.phone.recomputed <= 6 * affected
 }
 
 fn Trial.change_both(edit self, step: Step) {
