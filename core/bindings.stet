@@ -1,6 +1,6 @@
 // The bindings between numbered processes, indexed by their client and by their service.
 
-import ./lists { Lists }
+import ./lists { Lists, nowhere }
 import ./ranks { Rank, rank_count }
 import ./slots { put }
 
@@ -8,7 +8,7 @@ import ./slots { put }
 pub data Edge { client: u32, service: u32, cap: Rank, passed: Rank }
 
 // A running process holds another if it binds it with no cap.
-fn Edge.is_hold(self) -> Bool {
+pub fn Edge.is_hold(self) -> Bool {
   @cap == :focused and @passed != :unneeded and @client != @service
 }
 
@@ -23,11 +23,22 @@ pub type Bindings {
   // For each process, the number of bindings that hold it.
   holds: List<u32> = [],
 }
+  claim @outgoing.list_count() == @holds.size and @incoming.list_count() == @holds.size * rank_count
+  claim @outgoing.item_count() == @edges.size and @incoming.item_count() == @edges.size
+  claim every binding in 0..@edges.size { @is_indexed(binding) }
+  claim every process, count in @holds { count == hold_count(@edges, process) }
 
-pub fn Bindings.new() -> Bindings { Bindings {} }
+pub fn Bindings.new() -> Bindings {
+  claim result.edges.is_empty() and result.process_count() == 0
+
+  Bindings {}
+}
 
 // Makes room for the processes that are numbered below count.
 pub fn Bindings.grow(edit self, count: Size) {
+  claim @process_count() == max(count, (old self).process_count())
+  claim every binding: u32 { @has(binding) == (old self).has(binding) }
+
   @outgoing.grow_lists(count)
   @incoming.grow_lists(count * rank_count)
   @holds.grow_to(count, 0)
@@ -35,48 +46,153 @@ pub fn Bindings.grow(edit self, count: Size) {
 
 // The number must be the next new one, or that of a binding that was removed.
 pub fn Bindings.add(edit self, binding: u32, edge: Edge) {
+  proved require not @has(binding)
+
+  claim @has(binding) and @replaces(old self, binding, edge)
+
   put(edit @edges, binding, edge)
   @outgoing.grow_items(@edges.size)
   @incoming.grow_items(@edges.size)
   @outgoing.push(edge.client, binding)
   @incoming.push(incoming_list(edge.service, edge.passed), binding)
-  @count_holds(edge.service, Int(edge.is_hold()))
+  adjust(edit @holds, edge.service, Int(edge.is_hold()))
 }
 
 // The binding's row stays until its number is reused, and passes nothing.
 pub fn Bindings.remove(edit self, binding: u32) {
+  proved require @has(binding)
+
+  spec emptied = Edge { ..(old @edges)[binding], cap: :unneeded, passed: :unneeded }
+
+  claim not @has(binding) and @replaces(old self, binding, emptied)
+
   edge = @edges[binding]
   @outgoing.remove(edge.client, binding)
   @incoming.remove(incoming_list(edge.service, edge.passed), binding)
   @edges[binding] = Edge { ..edge, cap: :unneeded, passed: :unneeded }
-  @count_holds(edge.service, -Int(edge.is_hold()))
+  adjust(edit @holds, edge.service, -Int(edge.is_hold()))
 }
 
 pub fn Bindings.set_passed(edit self, binding: u32, passed: Rank) {
+  proved require @has(binding)
+
+  claim @replaces(old self, binding, Edge { ..(old @edges)[binding], passed })
+  claim @declares_the_same(old self)
+
   edge = @edges[binding]
   from = incoming_list(edge.service, edge.passed)
   @incoming.move(binding, from, incoming_list(edge.service, passed))
   changed = Edge { ..edge, passed }
   @edges[binding] = changed
-  @count_holds(edge.service, Int(changed.is_hold()) - Int(edge.is_hold()))
+  adjust(edit @holds, edge.service, Int(changed.is_hold()) - Int(edge.is_hold()))
 }
 
-fn Bindings.count_holds(edit self, service: u32, change: Int) {
-  if change != 0 { @holds[service] = u32(@holds[service] + change) }
+fn adjust(edit counts: List<u32>, at: u32, change: Int) {
+  if change != 0 { counts[at] = u32(counts[at] + change) }
 }
 
-pub fn Bindings.is_held(self, process: u32) -> Bool { @holds[process] > 0 }
+pub fn Bindings.is_held(self, process: u32) -> Bool {
+  claim result == any edge in @edges { edge.service == process and edge.is_hold() }
+
+  @holds[process] > 0
+}
 
 // These two go through a client's bindings.
-pub fn Bindings.first_from(self, client: u32) -> u32? { @outgoing.first(client) }
+pub fn Bindings.first_from(self, client: u32) -> u32? {
+  claim if result is some(binding) { @is_from(binding, client) }
+  claim every other: u32 { @is_left(result, other) == @is_from(other, client) }
 
-pub fn Bindings.next_from(self, binding: u32) -> u32? { @outgoing.after(binding) }
+  @outgoing.first(client)
+}
+
+pub fn Bindings.next_from(self, binding: u32) -> u32? {
+  proved require @has(binding)
+
+  claim if result is some(next) { @is_from(next, @edges[binding].client) }
+  claim every other: u32 {
+    @is_left(result, other) == (@is_left(binding, other) and other != binding)
+  }
+
+  @outgoing.after(binding)
+}
 
 // These two go through the bindings that pass one rank to a service.
 pub fn Bindings.first_into(self, service: u32, passed: Rank) -> u32? {
+  claim if result is some(binding) { @is_into(binding, service, passed) }
+  claim if result is none {
+    every other: u32 { not @is_into(other, service, passed) }
+  }
+
   @incoming.first(incoming_list(service, passed))
 }
 
-pub fn Bindings.next_into(self, binding: u32) -> u32? { @incoming.after(binding) }
+pub fn Bindings.next_into(self, binding: u32) -> u32? {
+  proved require @has(binding)
+
+  claim if result is some(next) {
+    @is_into(next, @edges[binding].service, @edges[binding].passed)
+  }
+
+  @incoming.after(binding)
+}
 
 fn incoming_list(service: u32, passed: Rank) -> Int { Int(service) * rank_count + Int(passed) }
+
+pub spec fn Bindings.process_count(self) -> Int { @holds.size }
+
+// Whether a binding has been added, and not removed since.
+pub spec fn Bindings.has(self, binding: Int) -> Bool { @outgoing.home(binding) != nowhere }
+
+pub spec fn Bindings.is_from(self, binding: u32, client: u32) -> Bool {
+  @has(binding) and @edges.get(binding)?.client == client
+}
+
+pub spec fn Bindings.is_into(self, binding: u32, service: u32, passed: Rank) -> Bool {
+  @has(binding)
+    and @edges.get(binding) is some(edge)
+    and edge.service == service
+    and edge.passed == passed
+}
+
+// Whether a walk through a client's bindings that's about to visit `next` has yet to visit this.
+pub spec fn Bindings.is_left(self, next: u32?, binding: Int) -> Bool {
+  @outgoing.is_left(next, binding)
+}
+
+// Nothing differs but the ranks that are passed.
+pub spec fn Bindings.declares_the_same(self, before: Bindings) -> Bool {
+  identical(@outgoing, before.outgoing)
+    and @edges.size == before.edges.size
+    and every binding, edge in @edges {
+      edge == Edge { ..before.edges[binding], passed: edge.passed }
+    }
+}
+
+// The binding's row is this edge, and nothing differs but that binding and its service's holds.
+pub spec fn Bindings.replaces(self, before: Bindings, binding: u32, edge: Edge) -> Bool {
+  @edges.get(binding) == edge
+    and @edges.size == max(before.edges.size, binding + 1)
+    and @holds.size == before.holds.size
+    and (every other: u32 {
+      other == binding
+        or (@edges.get(other) == before.edges.get(other) and @has(other) == before.has(other))
+    })
+    and every process, count in @holds { process == edge.service or count == before.holds[process] }
+}
+
+// A binding is in its client's list and its service's. One that was removed is in neither.
+spec fn Bindings.is_indexed(self, binding: Int) -> Bool {
+  edge = @edges.get(binding) else return false
+  edge.client < @holds.size
+    and edge.service < @holds.size
+    and if @has(binding) {
+      @outgoing.home(binding) == edge.client
+        and @incoming.home(binding) == incoming_list(edge.service, edge.passed)
+    } else {
+      @incoming.home(binding) == nowhere and edge.cap == :unneeded and edge.passed == :unneeded
+    }
+}
+
+spec fn hold_count(edges: [Edge], process: Int) -> Int {
+  edges.count(edge => edge.service == process and edge.is_hold())
+}

@@ -1,7 +1,7 @@
 // Keeps the processes in the order that they would be ended: by rank, then by turn, and then by how
 // long they've had both.
 
-import ./lists { Lists }
+import ./lists { Lists, nowhere }
 import ./ranking { Turn }
 import ./ranks { Rank, rank_count }
 import ./slots { put }
@@ -10,16 +10,26 @@ const turn_count = Turn.all.size
 const list_count = rank_count * turn_count
 
 pub type Roster { lists: Lists, list_of: List<u8> = [] }
+  claim @lists.list_count() == list_count and @lists.item_count() == @list_of.size
+  claim every process, list in @list_of {
+    @lists.home(process) == list or @lists.home(process) == nowhere
+  }
 
 pub fn Roster.new() -> Roster {
+  claim every process: u32 { not result.has(process) }
+
   var lists = Lists()
   lists.grow_lists(list_count)
   Roster { lists }
 }
 
-fn list_for(rank: Rank, turn: Turn) -> u8 { u8(Int(rank) * turn_count + Int(turn)) }
+pub fn list_for(rank: Rank, turn: Turn) -> u8 { u8(Int(rank) * turn_count + Int(turn)) }
 
 pub fn Roster.add(edit self, process: u32, rank: Rank, turn: Turn) {
+  proved require not @has(process)
+
+  claim @place(process) == list_for(rank, turn) and @keeps_others(old self, process)
+
   list = list_for(rank, turn)
   put(edit @list_of, process, list)
   @lists.grow_items(@list_of.size)
@@ -28,21 +38,47 @@ pub fn Roster.add(edit self, process: u32, rank: Rank, turn: Turn) {
 
 // A process that stays in the same list keeps its place.
 pub fn Roster.update(edit self, process: u32, rank: Rank, turn: Turn) {
+  proved require @has(process)
+
+  claim @place(process) == list_for(rank, turn) and @keeps_others(old self, process)
+
   list = list_for(rank, turn)
   @lists.move(process, @list_of[process], list)
   @list_of[process] = list
 }
 
-pub fn Roster.remove(edit self, process: u32) { @lists.remove(@list_of[process], process) }
+pub fn Roster.remove(edit self, process: u32) {
+  proved require @has(process)
+
+  claim not @has(process) and @keeps_others(old self, process)
+
+  @lists.remove(@list_of[process], process)
+}
 
 pub fn Roster.members(self, rank: Rank) -> List<u32> {
   Turn.all.flat_map(turn => @lists.items(list_for(rank, turn)))
 }
 
 pub fn Roster.next_to_end(self) -> u32? {
+  claim if result is some(process) { @has(process) }
+  claim every other: u32 {
+    if @has(other) { result is some(process) and @place(process) <= @place(other) }
+  }
+
   for list in 0..list_count {
+    invariant every other: u32 { not @has(other) or @place(other) >= list }
+
     if @lists.first(list) is some(process) { return process }
   }
 
   none
+}
+
+// The number of the list that a process is in.
+pub spec fn Roster.place(self, process: u32) -> Int { @lists.home(process) }
+
+pub spec fn Roster.has(self, process: u32) -> Bool { @place(process) != nowhere }
+
+spec fn Roster.keeps_others(self, before: Roster, process: u32) -> Bool {
+  every other: u32 { other == process or @place(other) == before.place(other) }
 }
