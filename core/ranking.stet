@@ -8,6 +8,8 @@
 // own rank. Only when no doubts remain do the reset ones take the best offer that's left, so the
 // members of a cycle can't vouch for each other.
 
+part ranking_invariants
+
 import ./bindings { Bindings, Edge }
 import ./ranks { Rank, Visibility, passed_rank, rank_count }
 import ./slots { put }
@@ -64,9 +66,21 @@ pub type Graph {
   // For each rank, the processes that rose to it and have yet to pass it on.
   risen: List<List<u32>> = List.filled(rank_count, List<u32>()),
   doubts: Heap<Doubt> = Heap(),
-}
 
-pub fn Graph.new() -> Graph { Graph {} }
+  // Whether each process has been added, and not removed since.
+  present: ProofOnly<List<Bool>> = proof_only([]),
+}
+  claim @bindings.process_count() == @nodes.size and @present.size == @nodes.size
+  claim @nodes.size <= 1 << 32 and @risen.size == rank_count
+  claim every binding, edge in @bindings.edges {
+    if @bindings.has(binding) { @has(edge.client) and @has(edge.service) }
+  }
+
+pub fn Graph.new() -> Graph {
+  claim result.is_at_rest() and result.nodes.is_empty() and result.bindings.edges.is_empty()
+
+  Graph {}
+}
 
 pub fn Graph.standing(self, process: u32) -> Standing { @nodes[process].standing }
 
@@ -83,13 +97,28 @@ pub fn Graph.turn(self, process: u32) -> Turn {
 
 // The number must be the next new one, or that of a process that was removed.
 pub fn Graph.add_process(edit self, process: u32, visibility: Visibility) {
+  proved require @is_at_rest() and not @has(process)
+
+  claim @is_at_rest() and @has(process) and @turn(process) == :ready
+  claim @nodes[process] == Node { visibility, standing: Standing { rank: visibility.rank } }
+  claim @keeps_bindings(old self, but: none) and @keeps_processes(old self, but: process)
+  claim every other: u32 {
+    if (old self).has(other) { @is_unmoved(old self, other) }
+  }
+
   @begin_change()
   put(edit @nodes, process, Node { visibility, standing: Standing { rank: visibility.rank } })
   @bindings.grow(@nodes.size)
+  @present = proof_only(range_list(0, @nodes.size).map(at => at == process or (old self).has(at)))
 }
 
 // The number must be the next new one, or that of a binding that was removed.
 pub fn Graph.add_binding(edit self, binding: u32, client: u32, service: u32, cap: Rank) {
+  proved require @is_at_rest() and @has(client) and @has(service) and not @bindings.has(binding)
+
+  claim @is_at_rest() and @lists_moves(old self) and @use(binding) == Use { client, service, cap }
+  claim @keeps_bindings(old self, but: binding) and @keeps_processes(old self, but: none)
+
   @begin_change()
   passed = passed_rank(@standing(client).rank, cap)
   @bindings.add(binding, Edge { client, service, cap, passed })
@@ -99,6 +128,11 @@ pub fn Graph.add_binding(edit self, binding: u32, client: u32, service: u32, cap
 }
 
 pub fn Graph.set_visibility(edit self, process: u32, visibility: Visibility) {
+  proved require @is_at_rest() and @has(process)
+
+  claim @is_at_rest() and @lists_moves(old self) and @visibility(process) == visibility
+  claim @keeps_bindings(old self, but: none) and @keeps_processes(old self, but: process)
+
   @begin_change()
   @nodes[process].visibility = visibility
   @requeued.push(process)
@@ -116,6 +150,11 @@ pub fn Graph.set_visibility(edit self, process: u32, visibility: Visibility) {
 }
 
 pub fn Graph.remove_binding(edit self, binding: u32) {
+  proved require @is_at_rest() and @bindings.has(binding)
+
+  claim @is_at_rest() and @lists_moves(old self) and @use(binding) is none
+  claim @keeps_bindings(old self, but: binding) and @keeps_processes(old self, but: none)
+
   @begin_change()
   @unlink(binding)
   service = @bindings.edges[binding].service
@@ -127,17 +166,27 @@ pub fn Graph.remove_binding(edit self, binding: u32) {
 
 // Removes a process along with its bindings in both directions, and lists those in `dropped`.
 pub fn Graph.remove_process(edit self, process: u32) {
-  @begin_change()
-  for rank in Rank.all {
-    while @bindings.first_into(process, rank) is some(binding) { @drop(binding) }
-  }
+  proved require @is_at_rest() and @has(process)
 
+  claim @is_at_rest() and @lists_moves(old self) and not @has(process)
+  claim @keeps_processes(old self, but: process) and @drops_only_those_of(old self, process)
+
+  @begin_change()
+  @drop_incoming(process)
   @nodes[process].visibility = :hidden
   @reset(process)
   @repair()
 
   // These pass nothing now, so they support nobody.
-  while @bindings.first_from(process) is some(binding) { @drop(binding) }
+  while @bindings.first_from(process) is some(binding) {
+    invariant @is_at_rest() and @level(process) == 0 and @lists_moves(old self)
+    invariant @keeps_processes(old self, but: process) and @drops_only_those_of(old self, process)
+    invariant @is_unused(process)
+
+    @drop(binding)
+  }
+
+  @present = proof_only(@present.with_item_at(process, false))
 }
 
 fn Graph.begin_change(edit self) {
@@ -146,12 +195,43 @@ fn Graph.begin_change(edit self) {
   @dropped.clear()
 }
 
+fn Graph.drop_incoming(edit self, process: u32) {
+  proved require @dropped.is_empty()
+
+  claim @is_unused(process) and @drops_only_those_of(old self, process)
+  claim @keeps_rows(old self, process) and @lists_more_moves(old self)
+
+  for at, rank in Rank.all {
+    invariant @drops_only_those_of(old self, process)
+    invariant @keeps_rows(old self, process) and @lists_more_moves(old self)
+    invariant every binding, edge in @bindings.edges {
+      if @bindings.has(binding) and edge.service == process { Int(edge.passed) >= at }
+    }
+
+    while @bindings.first_into(process, rank) is some(binding) {
+      invariant @drops_only_those_of(old self, process)
+      invariant @keeps_rows(old self, process) and @lists_more_moves(old self)
+      invariant every other, edge in @bindings.edges {
+        if @bindings.has(other) and edge.service == process { Int(edge.passed) >= at }
+      }
+
+      @drop(binding)
+    }
+  }
+}
+
 fn Graph.drop(edit self, binding: u32) {
+  proved require @bindings.has(binding)
+
   @unlink(binding)
   @dropped.push(binding)
 }
 
 fn Graph.unlink(edit self, binding: u32) {
+  proved require @bindings.has(binding)
+
+  claim @lists_more_moves(old self)
+
   service = @bindings.edges[binding].service
   @bindings.remove(binding)
   @requeue_if_capped(service)
@@ -172,12 +252,20 @@ fn Graph.offer(self, binding: u32) -> Standing {
 }
 
 fn Graph.assign(edit self, process: u32, standing: Standing) {
+  proved require @has(process)
+
+  claim @follows(old self)
+
   @nodes[process].standing = standing
   @touched.push(process)
 }
 
 // Records what a binding passes, now that its client has this rank.
 inline fn Graph.update_passed(edit self, binding: u32, client_rank: Rank) {
+  proved require @bindings.has(binding)
+
+  claim @follows(old self)
+
   edge = @bindings.edges[binding]
   passed = passed_rank(client_rank, edge.cap)
   if passed == edge.passed { return }
@@ -187,6 +275,15 @@ inline fn Graph.update_passed(edit self, binding: u32, client_rank: Rank) {
 
 // Gives a binding's service the rank that it offers, if that's an improvement.
 fn Graph.raise_through(edit self, binding: u32) {
+  proved require @is_rising() and @bindings.has(binding)
+
+  spec edge = (old @bindings).edges[binding]
+  spec offered = (old self).due(edge)
+
+  claim @follows(old self) and @is_rising() and @rises_from(old self, offered)
+  claim @level(edge.service) >= offered
+  claim if Int(edge.passed) == offered { @is_current(binding) }
+
   service = @bindings.edges[binding].service
   current = @standing(service)
   offer = @offer(binding)
@@ -198,15 +295,27 @@ fn Graph.raise_through(edit self, binding: u32) {
 }
 
 fn Graph.raise(edit self, process: u32, standing: Standing) {
+  proved require @has(process)
+
   @assign(process, standing)
   @risen[Int(standing.rank)].push(process)
 }
 
 // Passes on the ranks that rose. The highest go first, so no process passes its rank on twice.
 fn Graph.spread(edit self) {
-  for rank in reverse Rank.all {
+  proved require @is_rising() and @meets_all() and @queues_all(rank_count - 1, 0)
+
+  claim @follows(old self) and @is_settled() and @is_drained_above(-1)
+
+  for at, rank in reverse Rank.all {
+    invariant @follows(old self) and @is_rising() and @meets_all()
+    invariant @queues_all(at - 1, 0) and @is_drained_above(at - 1)
+
     var done = 0
     while done < @risen[Int(rank)].size {
+      invariant @follows(old self) and @is_rising() and @meets_all()
+      invariant done >= 0 and @queues_all(at, done) and @is_drained_above(at)
+
       process = @risen[Int(rank)][done]
       if @standing(process).rank == rank { @raise_services(process, rank) }
       done += 1
@@ -217,8 +326,22 @@ fn Graph.spread(edit self) {
 }
 
 fn Graph.raise_services(edit self, client: u32, rank: Rank) {
+  proved require @is_rising() and @meets_all() and @level(client) == Int(rank)
+
+  claim @follows(old self) and @is_rising() and @meets_all() and @rises_from(old self, Int(rank))
+  claim every binding, edge in @bindings.edges {
+    if edge.client == client { @is_current(binding) }
+  }
+
   var next = @bindings.first_from(client)
   while next is some(binding) {
+    invariant @follows(old self) and @is_rising() and @meets_all()
+    invariant @rises_from(old self, Int(rank)) and @level(client) == Int(rank)
+    invariant if next is some(ahead) { @bindings.is_from(ahead, client) }
+    invariant every other, edge in @bindings.edges {
+      if edge.client == client { @is_current(other) or @bindings.is_left(next, other) }
+    }
+
     next = @bindings.next_from(binding)
     @update_passed(binding, rank)
     @raise_through(binding)
@@ -226,32 +349,90 @@ fn Graph.raise_services(edit self, client: u32, rank: Rank) {
 }
 
 fn Graph.doubt(edit self, process: u32) {
+  spec added = Doubt { process, standing: (old self).standing(process) }
+
+  claim every other: Doubt {
+    @times_doubted(other) == (old self).times_doubted(other) + if other == added { 1 } else { 0 }
+  }
+
   @doubts.push(Doubt { process, standing: @standing(process) }, is_more_urgent)
+}
+
+fn Graph.next_doubt(edit self) -> Doubt? {
+  claim every other: Doubt {
+    @times_doubted(other) == (old self).times_doubted(other) - if result == other { 1 } else { 0 }
+  }
+
+  claim if result is none { @doubts.is_empty() }
+
+  @doubts.pop(is_more_urgent)
 }
 
 // Settles every doubt, and then ranks the processes that were reset.
 fn Graph.repair(edit self) {
-  // The strongest goes first, so whatever is stronger than it is known to be sound.
-  while @doubts.pop(is_more_urgent) is some(doubt) {
-    match @other_support(doubt) {
-      some(offer) => @assign(doubt.process, offer)
-      none => @reset(doubt.process)
-    }
+  proved require @is_falling(none, none) and @is_drained_above(-1)
+
+  claim @follows(old self) and @is_at_rest()
+
+  @settle_doubts()
+  prove every process in 0..@nodes.size { @is_justified(process) } by {
+    prove not @is_doubted(u32(process))
   }
 
   doubted = @touched.size
   for at in 0..doubted {
+    invariant @follows(old self) and @is_rising() and @queues_all(rank_count - 1, 0)
+    invariant doubted <= @touched.size
+    invariant every edge in @bindings.edges {
+      @meets(edge) or any later in at..doubted { @touched[later] == edge.service }
+    }
+
     if @best_improvement(@touched[at]) is some(binding) { @raise_through(binding) }
   }
 
   @spread()
 }
 
+fn Graph.settle_doubts(edit self) {
+  proved require @is_falling(none, none)
+
+  claim @follows(old self) and @is_falling(none, none) and @doubts.is_empty()
+
+  // The strongest goes first, so whatever is stronger than it is known to be sound.
+  while @next_doubt() is some(doubt) {
+    invariant @follows(old self) and @is_falling(none, none)
+
+    @settle(doubt)
+  }
+}
+
+fn Graph.settle(edit self, doubt: Doubt) {
+  proved require @can_reset(doubt.process) and @is_cut_off(doubt, none)
+
+  claim @follows(old self) and @is_falling(none, none)
+
+  match @other_support(doubt) {
+    some(offer) => @assign(doubt.process, offer)
+    none => @reset(doubt.process)
+  }
+}
+
 // Finds an offer that's as strong as the standing in doubt. A weaker one won't do, even at the same
 // rank, since it might come from a process that this one supports.
 fn Graph.other_support(self, doubt: Doubt) -> Standing? {
+  claim if result is some(found) {
+    found.support is some(support)
+      and @bindings.is_into(support, doubt.process, doubt.standing.rank)
+      and found == @offer(support)
+      and not doubt.standing.is_stronger_than(found)
+  }
+
   var next = @bindings.first_into(doubt.process, doubt.standing.rank)
   while next is some(binding) {
+    invariant if next is some(ahead) {
+      @bindings.is_into(ahead, doubt.process, doubt.standing.rank)
+    }
+
     offer = @offer(binding)
     if not doubt.standing.is_stronger_than(offer) { return offer }
     next = @bindings.next_into(binding)
@@ -262,10 +443,18 @@ fn Graph.other_support(self, doubt: Doubt) -> Standing? {
 
 // Drops a process to its own rank, and doubts the services that relied on it for more.
 fn Graph.reset(edit self, process: u32) {
+  proved require @can_reset(process)
+
+  claim @follows(old self) and @is_falling(none, none) and @touched.has(process)
+
   rank = @nodes[process].visibility.rank
   @assign(process, Standing { rank })
   var next = @bindings.first_from(process)
   while next is some(binding) {
+    invariant @follows(old self) and @is_falling(next, none)
+    invariant @standing(process) == Standing { rank } and @touched.has(process)
+    invariant if next is some(ahead) { @bindings.is_from(ahead, process) }
+
     next = @bindings.next_from(binding)
     @update_passed(binding, rank)
     service = @bindings.edges[binding].service
@@ -276,13 +465,88 @@ fn Graph.reset(edit self, process: u32) {
 
 // Returns a binding that passes a process the most, if that's more than it has.
 fn Graph.best_improvement(self, process: u32) -> u32? {
+  spec best = if result is some(binding) {
+    Int(@bindings.edges[binding].passed)
+  } else {
+    @level(process)
+  }
+
+  claim if result is some(binding) {
+    @bindings.has(binding) and @bindings.edges[binding].service == process
+  }
+
+  claim every edge in @bindings.edges {
+    if edge.service == process { Int(edge.passed) <= best }
+  }
+
   current = @standing(process).rank
-  for rank in reverse Rank.all {
+  for at, rank in reverse Rank.all {
+    invariant Int(current) < at
+    invariant every edge in @bindings.edges {
+      if edge.service == process { Int(edge.passed) < at }
+    }
+
     if rank == current { break }
     if @bindings.first_into(process, rank) is some(binding) { return binding }
   }
 
   none
+}
+
+// A binding as it was declared.
+pub data Use { client: u32, service: u32, cap: Rank }
+
+pub spec fn Graph.has(self, process: Int) -> Bool { @present.get(process) == true }
+
+// This is none if there's no such process.
+pub spec fn Graph.visibility(self, process: Int) -> Visibility? {
+  if @has(process) { @nodes.get(process)?.visibility } else { none }
+}
+
+// This is none if there's no such binding.
+pub spec fn Graph.use(self, binding: Int) -> Use? {
+  edge = @bindings.edges.get(binding) else return none
+  if @bindings.has(binding) {
+    Use { client: edge.client, service: edge.service, cap: edge.cap }
+  } else {
+    none
+  }
+}
+
+pub spec fn Graph.keeps_processes(self, before: Graph, but: u32?) -> Bool {
+  every process: u32 {
+    but == process or @visibility(process) == before.visibility(process)
+  }
+}
+
+pub spec fn Graph.keeps_bindings(self, before: Graph, but: u32?) -> Bool {
+  every binding: u32 { but == binding or @use(binding) == before.use(binding) }
+}
+
+// The bindings that have gone are this process's, and `dropped` lists each of them once.
+pub spec fn Graph.drops_only_those_of(self, before: Graph, process: u32) -> Bool {
+  every binding: u32 {
+    if @use(binding) == before.use(binding) {
+      @dropped.count_of(binding) == 0
+    } else {
+      @dropped.count_of(binding) == 1
+        and @use(binding) is none
+        and before.use(binding) is some(use)
+        and (use.client == process or use.service == process)
+    }
+  }
+}
+
+// `touched` and `requeued` have every process whose standing or turn differs, and none that's gone.
+pub spec fn Graph.lists_moves(self, before: Graph) -> Bool {
+  (every process in @touched { before.has(process) })
+    and (every process in @requeued { before.has(process) })
+    and @lists_all_moved(before)
+}
+
+// Nothing is left to do.
+pub spec fn Graph.is_at_rest(self) -> Bool {
+  @is_settled() and @doubts.is_empty() and @is_drained_above(-1)
 }
 
 // What holds between changes. It only compares neighbors, but proved.stet shows that it leaves just
