@@ -3,10 +3,11 @@
 
 pub module
 
-import ./core/changes { Changes }
+part rules
+
 import ./core/ranking { Graph }
 import ./core/ranks
-import ./core/roster { Roster }
+import ./core/schedule { Schedule }
 import ./core/slots { Handle, Slots, put }
 
 // From least to most important: :unneeded, :background, :perceptible, :visible and :focused.
@@ -62,14 +63,21 @@ pub type Manager {
   binding_slots: Slots = Slots(),
   processes: List<Process> = [],
   graph: Graph = Graph(),
-  roster: Roster = Roster(),
-  changes: Changes = Changes(),
+  schedule: Schedule = Schedule(),
 
   // How many times a process's rank has been recomputed so far, as a measure of the work done.
   pub readonly recomputed: Int = 0,
 }
+  claim @graph.is_at_rest() and @schedule.matches(@graph)
+  claim every slot: u32 { @process_slots.is_used(slot) == @graph.has(slot) }
+  claim every slot: u32 { @binding_slots.is_used(slot) == @graph.bindings.has(slot) }
 
-pub fn Manager.new() -> Manager { Manager {} }
+pub fn Manager.new() -> Manager {
+  claim every process: ProcessId { not result.has(process) }
+  claim every binding: BindingId { not result.is_bound(binding) }
+
+  Manager {}
+}
 
 // Adds a process. Its name is only a label, and needn't be unique. `memory` is what ending it would
 // free, in any unit that you also use for `reclaim`.
@@ -79,35 +87,65 @@ pub fn Manager.start(
   visibility: Visibility = :hidden,
   memory: Size = 0,
 ) -> ProcessId {
+  claim not (old self).has(result) and @visibility(result) == visibility
+  claim @keeps_processes(old self, but: result) and @keeps_bindings(old self, but: none)
+
   handle = @process_slots.acquire()
   put(edit @processes, handle.slot, Process { name, memory })
   @graph.add_process(handle.slot, visibility)
-  @roster.add(handle.slot, visibility.rank, :ready)
-  @changes.add(handle.slot, visibility.rank.placement)
+  @schedule.add(handle.slot, visibility.rank)
   ProcessId { handle }
 }
 
 // Removes a process that has exited, and its bindings in both directions. Returns false if it was
 // already gone.
 pub fn Manager.stop(edit self, process: ProcessId) -> ignorable Bool {
+  claim result == (old self).has(process) and not @has(process)
+  claim @keeps_processes(old self, but: process)
+  claim every binding: BindingId {
+    was = (old self).binding(binding)
+    @binding(binding) == if was?.client == process or was?.service == process { none } else { was }
+  }
+
   if not @has(process) { return false }
   slot = process.handle.slot
   @graph.remove_process(slot)
-  for binding in @graph.dropped { @binding_slots.release(binding) }
-  @place_touched()
-  @roster.remove(slot)
-  @changes.remove(slot)
+  for at, binding in @graph.dropped {
+    invariant every other: u32 {
+      @binding_slots.is_used(other)
+        == ((old @binding_slots).is_used(other) and not @graph.dropped[..at].has(other))
+    }
+
+    invariant every other: Handle {
+      @binding_slots.has(other)
+        == ((old @binding_slots).has(other) and not @graph.dropped[..at].has(other.slot))
+    }
+
+    @binding_slots.release(binding)
+  }
+
+  @recomputed += @graph.touched.size
+  @schedule.follow(@graph)
+  @schedule.remove(slot)
   @process_slots.release(slot)
   true
 }
 
 pub fn Manager.set_visibility(edit self, process: ProcessId, visibility: Visibility)
     fails NoSuchProcess {
+  claim fails == not (old self).has(process)
+  claim if succeeds { @visibility(process) == visibility } else { identical(self, old self) }
+  claim @keeps_processes(old self, but: process) and @keeps_bindings(old self, but: none)
+
   @graph.set_visibility(@slot_of(process), visibility)
-  @place_touched()
+  @recomputed += @graph.touched.size
+  @schedule.follow(@graph)
 }
 
 pub fn Manager.set_memory(edit self, process: ProcessId, memory: Size) fails NoSuchProcess {
+  claim fails == not (old self).has(process)
+  claim identical(self, Manager { ..old self, processes: @processes })
+
   slot = @slot_of(process)
   @processes[slot].memory = memory
 }
@@ -120,27 +158,50 @@ pub fn Manager.bind(
   service: ProcessId,
   cap: Rank = :focused,
 ) -> ignorable BindingId fails NoSuchProcess {
+  claim fails == not ((old self).has(client) and (old self).has(service))
+  claim @keeps_processes(old self, but: none)
+  claim if succeeds {
+    not (old self).is_bound(result)
+      and @binding(result) == Binding { client, service, cap }
+      and @keeps_bindings(old self, but: result)
+  } else {
+    identical(self, old self)
+  }
+
   client_slot = @slot_of(client)
   service_slot = @slot_of(service)
   handle = @binding_slots.acquire()
   @graph.add_binding(handle.slot, client_slot, service_slot, cap)
-  @place_touched()
+  @recomputed += @graph.touched.size
+  @schedule.follow(@graph)
   BindingId { handle }
 }
 
 // Removes a binding. Returns false if it was already gone, as it is once either of its processes
 // is.
 pub fn Manager.unbind(edit self, binding: BindingId) -> ignorable Bool {
+  claim result == (old self).is_bound(binding) and not @is_bound(binding)
+  claim @keeps_processes(old self, but: none) and @keeps_bindings(old self, but: binding)
+
   if not @is_bound(binding) { return false }
   @graph.remove_binding(binding.handle.slot)
-  @place_touched()
+  @recomputed += @graph.touched.size
+  @schedule.follow(@graph)
   @binding_slots.release(binding.handle.slot)
   true
 }
 
-pub fn Manager.is_bound(self, binding: BindingId) -> Bool { @binding_slots.has(binding.handle) }
+pub fn Manager.is_bound(self, binding: BindingId) -> Bool {
+  claim result == (@binding(binding) is not none)
 
-pub fn Manager.has(self, process: ProcessId) -> Bool { @process_slots.has(process.handle) }
+  @binding_slots.has(binding.handle)
+}
+
+pub fn Manager.has(self, process: ProcessId) -> Bool {
+  claim result == (@visibility(process) is not none)
+
+  @process_slots.has(process.handle)
+}
 
 pub fn Manager.name(self, process: ProcessId) -> Str fails NoSuchProcess {
   @processes[@slot_of(process)].name
@@ -159,7 +220,7 @@ pub fn Manager.members(self, placement: Placement) -> List<ProcessId> {
   var members = List<ProcessId>()
   for rank in reverse Rank.all {
     if rank.placement != placement { continue }
-    for slot in @roster.members(rank) { members.push(@id_at(slot)) }
+    for slot in @schedule.roster.members(rank) { members.push(@id_at(slot)) }
   }
 
   members
@@ -170,7 +231,7 @@ pub fn Manager.members(self, placement: Placement) -> List<ProcessId> {
 // that they share isn't frozen in between.
 pub fn Manager.take_changes(edit self) -> List<Change> {
   var taken = List<Change>()
-  while @changes.pop() is some((slot, move)) {
+  while @schedule.pop_move() is some((slot, move)) {
     taken.push(Change { process: @id_at(slot), before: move.before, after: move.after })
   }
 
@@ -178,7 +239,7 @@ pub fn Manager.take_changes(edit self) -> List<Change> {
 }
 
 // Returns a least important process, or none if there are no processes.
-pub fn Manager.next_to_end(self) -> ProcessId? { @id_at(try @roster.next_to_end()) }
+pub fn Manager.next_to_end(self) -> ProcessId? { @id_at(try @schedule.roster.next_to_end()) }
 
 // Ends the least important processes, one at a time, until the wanted memory is free or all that's
 // left outranks `up_to`. Ranks are updated after each, so an app's helpers follow it.
@@ -232,20 +293,6 @@ pub fn Manager.explain(self, process: ProcessId) -> Text fails NoSuchProcess {
   }
 
   text
-}
-
-// This waits until the graph has settled, so a rank that dips during a repair moves nobody.
-fn Manager.place_touched(edit self) {
-  @recomputed += @graph.touched.size
-  for slot in @graph.touched {
-    rank = @graph.standing(slot).rank
-    @roster.update(slot, rank, @graph.turn(slot))
-    @changes.update(slot, rank.placement)
-  }
-
-  for slot in @graph.requeued {
-    @roster.update(slot, @graph.standing(slot).rank, @graph.turn(slot))
-  }
 }
 
 fn Manager.id_at(self, slot: u32) -> ProcessId {

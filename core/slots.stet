@@ -58,6 +58,15 @@ pub fn Slots.release(edit self, slot: u32) {
   @vacancies.push(slot)
 }
 
+pub spec fn Slots.is_used(self, slot: u32) -> Bool {
+  slot < @serials.size and @serials[slot] != vacant
+}
+
+// The handle that a slot has, if it's in use.
+pub spec fn Slots.holder(self, slot: u32) -> Handle {
+  Handle { serial: @serials.get(slot) else vacant, slot }
+}
+
 // Stores the row for a slot that was just acquired, in a table that has one for every other slot.
 pub fn put<T: Owned>(edit rows: List<T>, slot: u32, take row: T) {
   if slot == rows.size { rows.push(row) } else { rows[slot] = row }
