@@ -3,7 +3,7 @@
 
 pub module
 
-part rules
+part rules, proofs/rules_hold
 
 import ./core/ranking { Graph }
 import ./core/ranks
@@ -208,10 +208,20 @@ pub fn Manager.name(self, process: ProcessId) -> Str fails NoSuchProcess {
 }
 
 pub fn Manager.rank(self, process: ProcessId) -> Rank fails NoSuchProcess {
+  claim fails == not @has(process)
+  claim if succeeds { Int(result) == @level(process) }
+
+  // It's exactly the rank that a full recalculation gives.
+  claim if succeeds { @recalculates_to(process, result) }
+
+  proof level_is_recalculated(self, process)
   @graph.standing(@slot_of(process)).rank
 }
 
 pub fn Manager.placement(self, process: ProcessId) -> Placement fails NoSuchProcess {
+  claim fails == not @has(process)
+  claim if succeeds { (result == :frozen) == (@level(process) == 0) }
+
   @rank(process).placement
 }
 

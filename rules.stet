@@ -32,3 +32,48 @@ pub spec fn Manager.keeps_bindings(self, before: Manager, but: BindingId?) -> Bo
     but == binding or @binding(binding) == before.binding(binding)
   }
 }
+
+// ## Ranks
+
+// A process's rank as a number.
+pub spec fn Manager.level(self, process: ProcessId) -> Int { @graph.level(process.handle.slot) }
+
+// The full recalculation, from visibilities and bindings alone: whether a process has reached this
+// level after ranks have been passed along every binding for this many rounds.
+pub spec fn Manager.earns(self, process: ProcessId, level: Int, rounds: Int) -> Bool {
+  decreases max(rounds, 0)
+
+  visibility = @visibility(process) else return false
+  Int(visibility.rank) >= level
+    or (rounds > 0 and any id: BindingId {
+      @binding(id) is some(binding)
+        and binding.service == process
+        and Int(binding.cap) >= level
+        and @earns(binding.client, level, rounds - 1)
+    })
+}
+
+// A full recalculation reaches this rank, and finds no higher one however long it runs.
+pub spec fn Manager.recalculates_to(self, process: ProcessId, rank: Rank) -> Bool {
+  (any rounds: Int { @earns(process, Int(rank), rounds) })
+    and every rounds: Int { not @earns(process, Int(rank) + 1, rounds) }
+}
+
+// ## Helpers
+
+pub spec fn Manager.is_app(self, process: ProcessId) -> Bool {
+  @visibility(process) is some(visibility) and visibility != :hidden
+}
+
+// Whether a process leads to another through at most this many bindings, none of which has a cap.
+pub spec fn Manager.depends_on(self, client: ProcessId, service: ProcessId, links: Int) -> Bool {
+  decreases max(links, 0)
+
+  client == service
+    or (links > 0 and any id: BindingId {
+      @binding(id) is some(binding)
+        and binding.service == service
+        and binding.cap == :focused
+        and @depends_on(client, binding.client, links - 1)
+    })
+}
