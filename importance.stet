@@ -249,7 +249,17 @@ pub fn Manager.take_changes(edit self) -> List<Change> {
 }
 
 // Returns a least important process, or none if there are no processes.
-pub fn Manager.next_to_end(self) -> ProcessId? { @id_at(try @schedule.roster.next_to_end()) }
+pub fn Manager.next_to_end(self) -> ProcessId? {
+  claim if result is some(process) {
+    @is_least_important(process) and not @is_helper(process)
+  } else {
+    every process: ProcessId { not @has(process) }
+  }
+
+  process = @id_at(try @schedule.roster.next_to_end())
+  proof first_in_roster_may_end(self, process)
+  process
+}
 
 // Ends the least important processes, one at a time, until the wanted memory is free or all that's
 // left outranks `up_to`. Ranks are updated after each, so an app's helpers follow it.
@@ -262,8 +272,26 @@ pub fn Manager.reclaim(edit self, wanted: Size, up_to: Rank = :perceptible) -> R
     result.ended.sum(each => each.memory) - last.memory < wanted
   }
 
+  // No process is ended while a less important one remains, or while an app depends on it.
+  claim before Manager.stop(manager, process) {
+    manager.is_least_important(process)
+      and not manager.is_helper(process)
+      and manager.level(process) <= Int(up_to)
+  }
+
+  // Just those that are reported have gone, along with their bindings.
+  claim @lost_only(old self, result.ended)
+  claim Manager.stop.calls.size == result.ended.size
+
+  // It only falls short if all that's left is too important.
+  claim if result.shortfall > 0 {
+    every process: ProcessId { not @has(process) or @level(process) > Int(up_to) }
+  }
+
   var ended = List<Ended>(), freed = 0
   while freed < wanted and @next_to_end() is some(process) {
+    invariant @lost_only(old self, ended) and Manager.stop.calls.size == ended.size
+
     slot = process.handle.slot
     rank = @graph.standing(slot).rank
     if rank.outranks(up_to) { break }

@@ -77,3 +77,34 @@ pub spec fn Manager.depends_on(self, client: ProcessId, service: ProcessId, link
         and @depends_on(client, binding.client, links - 1)
     })
 }
+
+// A hidden process that some app depends on.
+pub spec fn Manager.is_helper(self, process: ProcessId) -> Bool {
+  @visibility(process) == :hidden and any app: ProcessId {
+    @is_app(app) and any links: Int { @depends_on(app, process, links) }
+  }
+}
+
+// ## Ending
+
+pub spec fn Manager.is_least_important(self, process: ProcessId) -> Bool {
+  @has(process) and every other: ProcessId { not @has(other) or @level(process) <= @level(other) }
+}
+
+// These processes existed and have gone, as have their bindings, and nothing else has changed.
+pub spec fn Manager.lost_only(self, before: Manager, ended: [Ended]) -> Bool {
+  (every each in ended { before.has(each.process) and not @has(each.process) })
+    and (every process: ProcessId {
+      @visibility(process) == before.visibility(process)
+        or any each in ended { each.process == process }
+    })
+    and every id: BindingId {
+      was = before.binding(id)
+      @binding(id)
+        == if was is some(binding) and @has(binding.client) and @has(binding.service) {
+          was
+        } else {
+          none
+        }
+    }
+}

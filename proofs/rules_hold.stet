@@ -93,3 +93,26 @@ internal proof fn helper_keeps_up(phone: Manager, app: ProcessId, helper: Proces
 spec fn is_held(phone: Manager, process: ProcessId) -> Bool {
   any edge in phone.graph.bindings.edges { edge.service == process.handle.slot and edge.is_hold() }
 }
+
+// A helper of the lowest rank has an app of that rank, whose turn is earlier.
+proof fn first_in_roster_may_end(phone: Manager, process: ProcessId) {
+  roster = phone.schedule.roster
+
+  require phone.has(process)
+  require every other: u32 {
+    if roster.has(other) { roster.place(process.handle.slot) <= roster.place(other) }
+  }
+
+  claim phone.is_least_important(process) and not phone.is_helper(process)
+
+  prove phone.graph.is_justified(process.handle.slot)
+  prove every app: ProcessId {
+    every links: Int {
+      if phone.is_app(app) and phone.visibility(process) == :hidden {
+        not phone.depends_on(app, process, links)
+      }
+    }
+  } by {
+    if phone.is_app(app) { helper_keeps_up(phone, app, process, links) }
+  }
+}
