@@ -307,14 +307,23 @@ pub fn Manager.reclaim(edit self, wanted: Size, up_to: Rank = :perceptible) -> R
 
 // Returns a chain that justifies a process's rank. If several would, it needn't be the shortest.
 pub fn Manager.chain(self, process: ProcessId) -> Chain fails NoSuchProcess {
+  claim fails == not @has(process)
+  claim if succeeds { @is_real_chain(result, process) }
+  claim terminates
+
   var slot = @slot_of(process), links = List<Link>()
   while @graph.standing(slot).support is some(support) {
+    invariant @graph.has(slot) and @leads_back(process, links, @holder(slot))
+    decreases weakness(self, @holder(slot))
+
+    prove @graph.is_justified(slot)
     edge = @graph.bindings.edges[support]
     binding = BindingId { handle: @binding_slots.handle_at(support) }
     links.push(Link { binding, service: @id_at(slot), cap: edge.cap, rank: edge.passed })
     slot = edge.client
   }
 
+  prove @graph.is_justified(slot)
   links.reverse()
   Chain { source: @id_at(slot), visibility: @graph.nodes[slot].visibility, links }
 }

@@ -59,6 +59,25 @@ pub spec fn Manager.recalculates_to(self, process: ProcessId, rank: Rank) -> Boo
     and every rounds: Int { not @earns(process, Int(rank) + 1, rounds) }
 }
 
+// ## Chains
+
+// The chain starts at a process that has its rank by its own visibility, and ends at this one.
+pub spec fn Manager.is_real_chain(self, chain: Chain, process: ProcessId) -> Bool {
+  @visibility(chain.source) == chain.visibility
+    and @level(chain.source) == Int(chain.visibility.rank)
+    and (every at, link in chain.links {
+      @is_real_link(if at == 0 { chain.source } else { chain.links[at - 1].service }, link)
+    })
+    and (chain.links.last()?.service else chain.source) == process
+}
+
+// The binding exists, and passes its service exactly the rank that it has.
+pub spec fn Manager.is_real_link(self, client: ProcessId, link: Link) -> Bool {
+  @binding(link.binding) == Binding { client, service: link.service, cap: link.cap }
+    and Int(link.rank) == min(@level(client), Int(link.cap))
+    and Int(link.rank) == @level(link.service)
+}
+
 // ## Helpers
 
 pub spec fn Manager.is_app(self, process: ProcessId) -> Bool {

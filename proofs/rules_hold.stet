@@ -60,6 +60,12 @@ internal spec fn weakness(phone: Manager, process: ProcessId) -> Int {
   (ranks.rank_count - Int(node.standing.rank)) * (1 << 32) + node.standing.depth
 }
 
+// These are the last links of a process's chain, in reverse, as far back as this client.
+spec fn Manager.leads_back(self, process: ProcessId, links: [Link], client: ProcessId) -> Bool {
+  (links.first()?.service else client) == process
+    and every at, link in links { @is_real_link(links.get(at + 1)?.service else client, link) }
+}
+
 // What an app depends on ranks at least as high as the app, and is held.
 internal proof fn helper_keeps_up(phone: Manager, app: ProcessId, helper: ProcessId, links: Int) {
   require phone.is_app(app)
