@@ -71,6 +71,8 @@ pub type Manager {
   claim @graph.is_at_rest() and @schedule.matches(@graph)
   claim every slot: u32 { @process_slots.is_used(slot) == @graph.has(slot) }
   claim every slot: u32 { @binding_slots.is_used(slot) == @graph.bindings.has(slot) }
+  // An id that's gone never comes back.
+  claim every pub method { @revives_nothing(old self) }
 
 pub fn Manager.new() -> Manager {
   claim every process: ProcessId { not result.has(process) }
@@ -87,7 +89,7 @@ pub fn Manager.start(
   visibility: Visibility = :hidden,
   memory: Size = 0,
 ) -> ProcessId {
-  claim not (old self).has(result) and @visibility(result) == visibility
+  claim not (old self).has_issued(result) and @visibility(result) == visibility
   claim @keeps_processes(old self, but: result) and @keeps_bindings(old self, but: none)
 
   handle = @process_slots.acquire()
@@ -111,6 +113,7 @@ pub fn Manager.stop(edit self, process: ProcessId) -> ignorable Bool {
   slot = process.handle.slot
   @graph.remove_process(slot)
   for at, binding in @graph.dropped {
+    invariant @binding_slots.issued == old @binding_slots.issued
     invariant every other: u32 {
       @binding_slots.is_used(other)
         == ((old @binding_slots).is_used(other) and not @graph.dropped[..at].has(other))
@@ -161,7 +164,7 @@ pub fn Manager.bind(
   claim fails == not ((old self).has(client) and (old self).has(service))
   claim @keeps_processes(old self, but: none)
   claim if succeeds {
-    not (old self).is_bound(result)
+    not (old self).has_issued_binding(result)
       and @binding(result) == Binding { client, service, cap }
       and @keeps_bindings(old self, but: result)
   } else {
@@ -290,6 +293,7 @@ pub fn Manager.reclaim(edit self, wanted: Size, up_to: Rank = :perceptible) -> R
 
   var ended = List<Ended>(), freed = 0
   while freed < wanted and @next_to_end() is some(process) {
+    invariant @revives_nothing(old self)
     invariant @lost_only(old self, ended) and Manager.stop.calls.size == ended.size
 
     slot = process.handle.slot

@@ -19,6 +19,12 @@ pub fn release_then_change(edit pool: Slots, handle: Handle, changes: [SlotChang
   }
 }
 
+// Each id that's in use has been issued. So once it's gone, Manager's claims keep it gone.
+pub proof fn ids_in_use_were_issued(phone: Manager, process: ProcessId, binding: BindingId) {
+  claim if phone.has(process) { phone.has_issued(process) }
+  claim if phone.is_bound(binding) { phone.has_issued_binding(binding) }
+}
+
 // However a group of processes bind each other, none ranks higher than their own visibilities and
 // their outside clients allow. So a cycle falls as soon as its outside client leaves.
 pub proof fn no_group_lifts_itself(

@@ -33,6 +33,30 @@ pub spec fn Manager.keeps_bindings(self, before: Manager, but: BindingId?) -> Bo
   }
 }
 
+// ## Ids
+
+pub spec fn Manager.has_issued(self, process: ProcessId) -> Bool {
+  process.handle.serial <= @process_slots.issued
+}
+
+pub spec fn Manager.has_issued_binding(self, binding: BindingId) -> Bool {
+  binding.handle.serial <= @binding_slots.issued
+}
+
+// An id that had been issued still has been, and is only in use if it was before.
+pub spec fn Manager.revives_nothing(self, before: Manager) -> Bool {
+  (every process: ProcessId {
+    if before.has_issued(process) {
+      @has_issued(process) and (before.has(process) or not @has(process))
+    }
+  })
+    and every binding: BindingId {
+      if before.has_issued_binding(binding) {
+        @has_issued_binding(binding) and (before.is_bound(binding) or not @is_bound(binding))
+      }
+    }
+}
+
 // ## Ranks
 
 // A process's rank as a number.
