@@ -73,6 +73,12 @@ pub type Manager {
   claim every slot: u32 { @binding_slots.is_used(slot) == @graph.bindings.has(slot) }
   // An id that's gone never comes back.
   claim every pub method { @revives_nothing(old self) }
+  // Only `take_changes` alters what the host is taken to know.
+  claim every pub method except [take_changes] {
+    every process: ProcessId {
+      not @has(process) or @reported(process) == (old self).reported(process)
+    }
+  }
 
 pub fn Manager.new() -> Manager {
   claim every process: ProcessId { not result.has(process) }
@@ -223,17 +229,25 @@ pub fn Manager.rank(self, process: ProcessId) -> Rank fails NoSuchProcess {
 
 pub fn Manager.placement(self, process: ProcessId) -> Placement fails NoSuchProcess {
   claim fails == not @has(process)
-  claim if succeeds { (result == :frozen) == (@level(process) == 0) }
+  claim if succeeds { @due_placement(process) == result }
 
   @rank(process).placement
 }
 
 // Lists the processes in a run queue or the freezer, with the most important first.
 pub fn Manager.members(self, placement: Placement) -> List<ProcessId> {
+  claim every process: ProcessId {
+    result.has(process) == (@due_placement(process) == placement)
+  }
+
   var members = List<ProcessId>()
-  for rank in reverse Rank.all {
+  for at, rank in reverse Rank.all {
+    invariant every process: ProcessId {
+      members.has(process) == (@due_placement(process) == placement and @level(process) >= at)
+    }
+
     if rank.placement != placement { continue }
-    for slot in @schedule.roster.members(rank) { members.push(@id_at(slot)) }
+    members.append(@ids_of_rank(rank))
   }
 
   members
@@ -243,9 +257,26 @@ pub fn Manager.members(self, placement: Placement) -> List<ProcessId> {
 // that are gone. Call it after a batch of changes, such as a switch between two apps, and a service
 // that they share isn't frozen in between.
 pub fn Manager.take_changes(edit self) -> List<Change> {
+  claim identical(self, Manager { ..old self, schedule: @schedule })
+  claim @reports(old self, result)
+
+  // The host then knows where every process belongs.
+  claim every process: ProcessId { @reported(process) == @due_placement(process) }
+
   var taken = List<Change>()
   while @schedule.pop_move() is some((slot, move)) {
-    taken.push(Change { process: @id_at(slot), before: move.before, after: move.after })
+    invariant @schedule.matches(@graph) and @reports(old self, taken)
+    invariant every other: u32 {
+      if @schedule.changes.is_pending(other) {
+        @schedule.reported(other) == (old @schedule).reported(other)
+      }
+    }
+
+    process = @id_at(slot)
+    prove @has(process) and @due_placement(process) == move.after
+    prove move.before == (old self).reported(process)
+    taken.push(Change { process, before: move.before, after: move.after })
+    prove taken[taken.size - 1].process == process
   }
 
   taken
@@ -294,6 +325,10 @@ pub fn Manager.reclaim(edit self, wanted: Size, up_to: Rank = :perceptible) -> R
   var ended = List<Ended>(), freed = 0
   while freed < wanted and @next_to_end() is some(process) {
     invariant @revives_nothing(old self)
+    invariant every other: ProcessId {
+      not @has(other) or @reported(other) == (old self).reported(other)
+    }
+
     invariant @lost_only(old self, ended) and Manager.stop.calls.size == ended.size
 
     slot = process.handle.slot
@@ -344,6 +379,14 @@ pub fn Manager.explain(self, process: ProcessId) -> Text fails NoSuchProcess {
   }
 
   text
+}
+
+fn Manager.ids_of_rank(self, rank: Rank) -> List<ProcessId> {
+  claim every process: ProcessId {
+    result.has(process) == (@has(process) and @level(process) == Int(rank))
+  }
+
+  @schedule.roster.members(rank).map(slot => @id_at(slot))
 }
 
 fn Manager.id_at(self, slot: u32) -> ProcessId {

@@ -83,6 +83,31 @@ pub spec fn Manager.recalculates_to(self, process: ProcessId, rank: Rank) -> Boo
     and every rounds: Int { not @earns(process, Int(rank) + 1, rounds) }
 }
 
+// ## Run queues
+
+// The placement that a process's rank earns, or none if there's no such process.
+pub spec fn Manager.due_placement(self, process: ProcessId) -> Placement? {
+  if @has(process) { Rank.all[@level(process)].placement } else { none }
+}
+
+// The placement that `take_changes` last gave for a process, or none if it's new or gone.
+pub spec fn Manager.reported(self, process: ProcessId) -> Placement? {
+  if @has(process) { @schedule.reported(process.handle.slot) } else { none }
+}
+
+// Each of these is a real move, and they account for all that has been reported since.
+pub spec fn Manager.reports(self, before: Manager, changes: [Change]) -> Bool {
+  (every change in changes {
+    change.before == before.reported(change.process)
+      and @due_placement(change.process) == change.after
+      and change.before != change.after
+  })
+    and every process: ProcessId {
+      @reported(process) == before.reported(process)
+        or any change in changes { change.process == process }
+    }
+}
+
 // ## Chains
 
 // The chain starts at a process that has its rank by its own visibility, and ends at this one.

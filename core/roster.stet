@@ -56,7 +56,22 @@ pub fn Roster.remove(edit self, process: u32) {
 }
 
 pub fn Roster.members(self, rank: Rank) -> List<u32> {
-  Turn.all.flat_map(turn => @lists.items(list_for(rank, turn)))
+  spec first = Int(list_for(rank, :ready))
+
+  claim every process: u32 {
+    result.has(process) == (first <= @place(process) < first + turn_count)
+  }
+
+  var members = List<u32>()
+  for at, turn in Turn.all {
+    invariant every process: u32 {
+      members.has(process) == (first <= @place(process) < first + at)
+    }
+
+    members.append(@lists.items(list_for(rank, turn)))
+  }
+
+  members
 }
 
 pub fn Roster.next_to_end(self) -> u32? {
