@@ -22,8 +22,9 @@ pub data Standing {
   support: u32? = none,
 
   // This is 0 if the rank is the process's own, or was lowered by its support's cap. Otherwise it's
-  // more than the supporting client's depth, which is why supports can never form a cycle.
-  depth: u32 = 0,
+  // more than the supporting client's depth, which is why supports can never form a cycle. It isn't
+  // lowered when a chain gets shorter further up, so it can outgrow the number of processes.
+  depth: Size = 0,
 }
 
 // Supports always lead from a stronger process to a weaker one.
@@ -549,8 +550,8 @@ pub spec fn Graph.is_at_rest(self) -> Bool {
   @is_settled() and @doubts.is_empty() and @is_drained_above(-1)
 }
 
-// What holds between changes. It only compares neighbors, but proved.stet shows that it leaves just
-// one possible rank for each process.
+// What holds between changes. It only compares neighbors, but it leaves just one possible
+// rank for each process, as proofs/rules_hold.stet shows.
 pub spec fn Graph.is_settled(self) -> Bool {
   (every edge in @bindings.edges { @is_honored(edge) })
     and every process in 0..@nodes.size { @is_justified(process) }

@@ -14,7 +14,7 @@ fn Graph.bind_at_random(edit self, edit rng: random.Rng, binding: u32) {
   @add_binding(binding, client, any_process(edit rng), cap)
 }
 
-// The laws in proved.stet are about settled graphs, and this is what ties them to the code.
+// This is proved too, but a test shows a slip sooner, and with an example.
 test "every change leaves the graph settled" (seed: u32) {
   set_time_limit(120s)
   var graph = Graph(), rng = random.new(seed)
@@ -42,6 +42,28 @@ test "every change leaves the graph settled" (seed: u32) {
       claim graph.is_settled()
     }
   }
+}
+
+// Each handover adds one to the depth of the chain's last process, however short the chain stays.
+test "a relay of services can go on past four billion handovers" {
+  var graph = Graph()
+  for process in u32(0)..4 {
+    graph.add_process(process, if process == 0 { :focused } else { :hidden })
+  }
+
+  graph.add_binding(0, 0, 1, :focused)
+  graph.add_binding(1, 1, 2, :focused)
+  graph.nodes[2].standing.depth = u32.max_value() - 5  // No test could make that many.
+  var first = u32(1), second = u32(2), spare = u32(3)
+  for _ in 0..10 {
+    graph.add_binding(u32(graph.bindings.edges.size), second, spare, :focused)
+    graph.add_binding(u32(graph.bindings.edges.size), 0, second, :focused)
+    graph.remove_process(first)
+    graph.add_process(first, :hidden)
+    (first, second, spare) = (second, spare, first)
+  }
+
+  expect graph.standing(second).rank == :focused and graph.standing(second).depth > u32.max_value()
 }
 
 // What a change is made to: a process's visibility or life, or a binding.

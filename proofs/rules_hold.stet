@@ -57,7 +57,7 @@ internal proof fn earns_all_it_has(phone: Manager, process: ProcessId, level: In
 // A number that falls at each step from a process to the client that supports it.
 internal spec fn weakness(phone: Manager, process: ProcessId) -> Int {
   node = phone.graph.nodes.get(process.handle.slot) else return 0
-  (ranks.rank_count - Int(node.standing.rank)) * (1 << 32) + node.standing.depth
+  (ranks.rank_count - Int(node.standing.rank)) * (1 << 57) + node.standing.depth
 }
 
 // These are the last links of a process's chain, in reverse, as far back as this client.
