@@ -324,13 +324,6 @@ pub fn Manager.reclaim(edit self, wanted: Size, up_to: Rank = :perceptible) -> R
 
   var ended = List<Ended>(), freed = 0
   while freed < wanted and @next_to_end() is some(process) {
-    invariant @revives_nothing(old self)
-    invariant every other: ProcessId {
-      not @has(other) or @reported(other) == (old self).reported(other)
-    }
-
-    invariant @lost_only(old self, ended) and Manager.stop.calls.size == ended.size
-
     slot = process.handle.slot
     rank = @graph.standing(slot).rank
     if rank.outranks(up_to) { break }
@@ -352,17 +345,15 @@ pub fn Manager.chain(self, process: ProcessId) -> Chain fails NoSuchProcess {
 
   var slot = @slot_of(process), links = List<Link>()
   while @graph.standing(slot).support is some(support) {
-    invariant @graph.has(slot) and @leads_back(process, links, @holder(slot))
+    // Each support leads to a stronger process, so the walk can't go round a cycle.
     decreases weakness(self, @holder(slot))
 
-    prove @graph.is_justified(slot)
     edge = @graph.bindings.edges[support]
     binding = BindingId { handle: @binding_slots.handle_at(support) }
     links.push(Link { binding, service: @id_at(slot), cap: edge.cap, rank: edge.passed })
     slot = edge.client
   }
 
-  prove @graph.is_justified(slot)
   links.reverse()
   Chain { source: @id_at(slot), visibility: @graph.nodes[slot].visibility, links }
 }

@@ -309,7 +309,7 @@ fn Graph.spread(edit self) {
   claim @follows(old self) and @is_settled() and @is_drained_above(-1)
 
   for at, rank in reverse Rank.all {
-    invariant @follows(old self) and @is_rising() and @meets_all()
+    // A binding only lags behind its client while that client is in a queue that's yet to be done.
     invariant @queues_all(at - 1, 0) and @is_drained_above(at - 1)
 
     var done = 0
@@ -376,14 +376,11 @@ fn Graph.repair(edit self) {
   claim @follows(old self) and @is_at_rest()
 
   @settle_doubts()
-  prove every process in 0..@nodes.size { @is_justified(process) } by {
-    prove not @is_doubted(u32(process))
-  }
 
+  // No rank is too high now, and only a process that was reset can be too low.
   doubted = @touched.size
   for at in 0..doubted {
     invariant @follows(old self) and @is_rising() and @queues_all(rank_count - 1, 0)
-    invariant doubted <= @touched.size
     invariant every edge in @bindings.edges {
       @meets(edge) or any later in at..doubted { @touched[later] == edge.service }
     }

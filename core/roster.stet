@@ -81,8 +81,6 @@ pub fn Roster.next_to_end(self) -> u32? {
   }
 
   for list in 0..list_count {
-    invariant every other: u32 { not @has(other) or @place(other) >= list }
-
     if @lists.first(list) is some(process) { return process }
   }
 

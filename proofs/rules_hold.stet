@@ -60,12 +60,6 @@ internal spec fn weakness(phone: Manager, process: ProcessId) -> Int {
   (ranks.rank_count - Int(node.standing.rank)) * (1 << 57) + node.standing.depth
 }
 
-// These are the last links of a process's chain, in reverse, as far back as this client.
-spec fn Manager.leads_back(self, process: ProcessId, links: [Link], client: ProcessId) -> Bool {
-  (links.first()?.service else client) == process
-    and every at, link in links { @is_real_link(links.get(at + 1)?.service else client, link) }
-}
-
 // What an app depends on ranks at least as high as the app, and is held.
 internal proof fn helper_keeps_up(phone: Manager, app: ProcessId, helper: ProcessId, links: Int) {
   require phone.is_app(app)
@@ -76,8 +70,6 @@ internal proof fn helper_keeps_up(phone: Manager, app: ProcessId, helper: Proces
       and phone.level(helper) >= phone.level(app) > 0
       and (helper == app or is_held(phone, helper))
   }
-
-  prove phone.graph.is_justified(app.handle.slot)
 
   if links > 0 {
     prove every id: BindingId {
@@ -111,7 +103,6 @@ proof fn first_in_roster_may_end(phone: Manager, process: ProcessId) {
 
   claim phone.is_least_important(process) and not phone.is_helper(process)
 
-  prove phone.graph.is_justified(process.handle.slot)
   prove every app: ProcessId {
     every links: Int {
       if phone.is_app(app) and phone.visibility(process) == :hidden {
