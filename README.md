@@ -53,6 +53,8 @@ A binding passes its client's rank, or its cap if that's lower. A process has th
 | `take_changes()` | List whom to move, freeze or thaw since the last call. |
 | `next_to_end()`, `reclaim(wanted, up_to)` | Name or end the least important. By default `reclaim` stops after `:perceptible`, so check its `shortfall`. |
 
+An app, which is any process that isn't hidden, is ended before the hidden helpers that it reaches through bindings with no cap. NOTES.md gives the whole order among equals.
+
 Given an id that's gone, `stop` and `unbind` return false, and a call that needs the process fails with `NoSuchProcess`.
 
 ## Speed
@@ -60,21 +62,27 @@ A change recomputes only the processes whose rank it raises or whose chain ran t
 
 | | 1,000 processes | 1,000,000 |
 |-|-:|-:|
-| Change a visibility, with three random bindings for each process | 1.1 µs | 6 µs |
-| Replace a binding there | 0.4 µs | 3 µs |
-| End a process there | 1.9 µs | 20 µs |
-| Show and hide one client of a service that every process binds | 0.15 µs | 0.15 µs |
-| Raise and drop one cycle of all the processes, for each member | 0.06 µs | 0.05 µs |
+| Change a visibility, with three random bindings for each process | 0.7 µs | 7 µs |
+| Replace a binding there | 0.25 µs | 3 µs |
+| End a process there | 1 µs | 22 µs |
+| Show and hide one client of a service that every process binds | 0.11 µs | 0.11 µs |
+| Raise and drop one cycle of all the processes, for each member | 0.03 µs | 0.03 µs |
 
 ## What's proved, and what's tested
-A graph is *settled* when every service has at least what its bindings pass, and every inherited rank comes from a stronger client. **That each change leaves the graph settled is only tested,** on random changes. Of a settled graph, proved.stet proves that:
-- Every process has exactly the rank that a full recalculation gives it.
-- A group of hidden processes that gets no importance from outside is frozen, however its members bind each other.
-- Whatever an app that isn't hidden reaches through bindings with no cap ranks at least as high as the app, and isn't frozen.
+These are proved of the calls above, for any Manager and after any sequence of calls. The claims are in importance.stet and proved.stet, and rules.stet defines their terms.
+- **Ranks.** `rank` gives exactly what a full recalculation from the visibilities and bindings would. `start`, `stop`, `set_visibility`, `bind` and `unbind` change just the visibilities and bindings that they say, and a call fails only if it's given a process that doesn't exist.
+- **Cycles.** However a group of processes bind each other, none ranks higher than their own visibilities and their outside clients allow. A hidden group whose outside clients have left is frozen.
+- **Ending.** Each process that `reclaim` ends is a least important one at that moment, and is no higher than `up_to`. `next_to_end` names such a process too, if there are any processes. `reclaim` reports just the processes that it ended, and falls short only if all that's left outranks `up_to`. Going by the sizes that it reports, it stops once enough is free and its shortfall is exact.
+- **Helpers.** Whatever an app reaches through bindings with no cap ranks at least as high as the app, and isn't frozen. If it's hidden, `reclaim` doesn't end it and `next_to_end` doesn't name it.
+- **Chains.** `chain` starts at a process that has its rank by its own visibility, follows bindings that exist, and passes exactly the rank of each process along it.
+- **Queues.** `placement` and `members` agree with the ranks. `take_changes` lists every process whose placement differs from the one last reported, with both placements, and no other. Only the rank `:unneeded` is frozen, and a higher rank never earns a worse queue.
+- **Ids.** A new id has never been issued before, and one that's gone never comes back.
 
-These are proved of the code itself:
-- The rule for a cap gives the lower of the client's rank and the cap. Only the rank `:unneeded` is frozen, and a higher rank never earns a worse queue.
-- `reclaim` reports no ending above the rank that you allow, none after enough is free, and a shortfall that's exactly what those endings leave wanting.
-- The allocator behind the ids never revives one that it has released. That each call checks and releases its ids is only tested.
+The proofs cover calls that return. Only `chain` is proved to end, and indexes and arithmetic that the compiler can't prove safe are checked at run time. The claims read the two tables in core/ranks.stet, so which rank a visibility earns, and which queue a running process gets, are only tested.
 
-The rest is only tested, mostly by comparing each step of generated runs with a plain model that recalculates everything (tests/agreement.tests). That covers ranks, chains, queues, reported changes, and that no process is ended while a less important one remains. Examples test that a change stays local, and test/large.stet runs a million processes. Indexes and arithmetic that the compiler can't prove safe are checked at run time.
+These are only tested too:
+- That a change recomputes only what it affects. Generated runs check which processes are recomputed, and how often (core/ranking.tests). test/large.stet would never finish if a small change looked at a million processes.
+- The order of ending among equals, which each step of generated runs compares with a plain version (tests/order.tests).
+- The order of `members`, that it and `take_changes` list nobody twice, the rank and memory that `reclaim` reports for each ending, names, and the words of `explain`.
+
+tests/agreement.tests also compares the proved rules with a plain model that shares no code with the package. A program that imports the package proves some of its internal requirements again, which adds about 15 seconds to its first `stet prove`.
