@@ -70,7 +70,7 @@ A change recomputes only the processes whose rank it raises or whose chain ran t
 
 ## What's proved, and what's tested
 These are proved of the calls above, for any Manager and after any sequence of calls. The claims are in importance.stet and proved.stet, and rules.stet defines their terms.
-- **Ranks.** `rank` gives exactly what a full recalculation from the visibilities and bindings would. `start`, `stop`, `set_visibility`, `bind` and `unbind` change just the visibilities and bindings that they say, and a call fails only if it's given a process that doesn't exist.
+- **Ranks.** `rank` gives exactly what a full recalculation from the visibilities and bindings would. `start`, `stop`, `set_visibility`, `bind` and `unbind` change just the visibilities and bindings that they say, and fail only if they're given a process that doesn't exist.
 - **Cycles.** However a group of processes bind each other, none ranks higher than their own visibilities and their outside clients allow. A hidden group whose outside clients have left is frozen.
 - **Ending.** Each process that `reclaim` ends is a least important one at that moment, and is no higher than `up_to`. `next_to_end` names such a process too, if there are any processes. `reclaim` reports just the processes that it ended, and falls short only if all that's left outranks `up_to`. Going by the sizes that it reports, it stops once enough is free and its shortfall is exact.
 - **Helpers.** Whatever an app reaches through bindings with no cap ranks at least as high as the app, and isn't frozen. If it's hidden, `reclaim` doesn't end it and `next_to_end` doesn't name it.
@@ -83,6 +83,6 @@ The proofs cover calls that return. Only `chain` is proved to end, and indexes a
 These are only tested too:
 - That a change recomputes only what it affects. Generated runs check which processes are recomputed, and how often (core/ranking.tests). test/large.stet would never finish if a small change looked at a million processes.
 - The order of ending among equals, which each step of generated runs compares with a plain version (tests/order.tests).
-- The order of `members`, that it and `take_changes` list nobody twice, the rank and memory that `reclaim` reports for each ending, names, and the words of `explain`.
+- The order of `members`, that it and `take_changes` list nobody twice, the order, ranks and sizes in `reclaim`'s report, names, and the words of `explain`.
 
 tests/agreement.tests also compares the proved rules with a plain model that shares no code with the package. A program that imports the package proves some of its internal requirements again, which adds about 15 seconds to its first `stet prove`.
