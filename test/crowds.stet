@@ -1,6 +1,7 @@
-// Hands a service with a crowd of clients from one app to another, many times over. That takes a
-// fraction of a second, or minutes if each handover looks through the crowd.
-import importance { Manager }
+// Hands a service with a crowd of clients from one app to another, many times over. Each case takes
+// a fraction of a second, or minutes if each handover looks through the crowd.
+import importance { Manager, ProcessId }
+import random
 
 const size = 100_000
 const time_limit = 5s
@@ -24,10 +25,64 @@ fn reclaim_past_callbacks() {
 
   deadline = Clock.monotonic() + time_limit
   confirm(phone.reclaim(size).ended.size == size, "just the apps are ended")
-  confirm(
-    Clock.monotonic() < deadline,
-    "ending the apps doesn't look through the workers each time",
-  )
+  confirm(Clock.monotonic() < deadline, "ending an app doesn't look through the workers")
 }
 
-fn main() { reclaim_past_callbacks() }
+// All of these pass the service the same rank, but only an app is as near to a source as the last.
+type Client = app | own_worker | helper_of_an_app
+type Arrival = apps_first | apps_last | mixed
+type Departure = hides | unbinds | exits
+
+fn join(edit phone: Manager, service: ProcessId, kind: Client) {
+  client = phone.start(kind.name, if kind == :app { :visible } else { :hidden })
+  match kind {
+    :app => {}
+    :own_worker => phone.bind(service, client)
+    :helper_of_an_app => phone.bind(phone.start("other app", :visible), client)
+  }
+
+  phone.bind(client, service)
+}
+
+// The app that the service's rank comes from leaves, while another is still there.
+fn hand_over(edit phone: Manager, service: ProcessId, departure: Departure) {
+  chain = phone.chain(service)
+  before = phone.recomputed
+  match departure {
+    :hides => phone.set_visibility(chain.source, :hidden)
+    :unbinds => phone.unbind(chain.links[0].binding)
+    :exits => phone.stop(chain.source)
+  }
+
+  confirm(phone.rank(service) == :visible, "the service keeps its rank")
+  confirm(phone.recomputed - before <= 2, "only the app and the service are recomputed")
+}
+
+// Apps replace each other for a while, and then the spare ones leave.
+fn pass_around(edit rng: random.Rng, arrival: Arrival, spare_apps: Size) {
+  apps = List.filled(spare_apps, Client.app)
+  crowd =
+    List.filled_by(size, _ => if rng.chance(0.5) { Client.own_worker } else { :helper_of_an_app })
+
+  var clients = if arrival == :apps_first { apps + crowd } else { crowd + apps }
+  if arrival == :mixed { rng.shuffle(edit clients) }
+
+  var phone = Manager()
+  service = phone.start("service")
+  join(edit phone, service, :app)
+  for kind in clients { join(edit phone, service, kind) }
+
+  deadline = Clock.monotonic() + time_limit
+  for round in 0..size + spare_apps {
+    if round < size { join(edit phone, service, :app) }
+    hand_over(edit phone, service, Departure.all[rng.below(Departure.all.size)])
+    confirm(Clock.monotonic() < deadline, "handovers stay quick: {arrival}, {spare_apps} spare")
+  }
+}
+
+fn main() {
+  var rng = random.new(1)
+  pass_around(edit rng, :apps_last, spare_apps: 0)
+  for arrival in Arrival.all { pass_around(edit rng, arrival, spare_apps: size) }
+  reclaim_past_callbacks()
+}
