@@ -16,7 +16,8 @@ pub type Bindings {
   pub readonly edges: List<Edge> = [],
 
   // Each client has one list of bindings. Each service has one for every rank that may be passed,
-  // so that it finds its best offer without looking at a crowd of idle clients.
+  // so that it finds its best offer without looking at a crowd of idle clients. In those, the
+  // newest offer comes first, and any that have been passed over come last.
   outgoing: Lists = Lists(),
   incoming: Lists = Lists(),
 
@@ -55,6 +56,7 @@ pub fn Bindings.add(edit self, binding: u32, edge: Edge) {
   @incoming.grow_items(@edges.size)
   @outgoing.push(edge.client, binding)
   @incoming.push(incoming_list(edge.service, edge.passed), binding)
+  @incoming.rotate_to(incoming_list(edge.service, edge.passed), binding)
   adjust(edit @holds, edge.service, Int(edge.is_hold()))
 }
 
@@ -80,11 +82,22 @@ pub fn Bindings.set_passed(edit self, binding: u32, passed: Rank) {
   claim @declares_the_same(old self)
 
   edge = @edges[binding]
-  from = incoming_list(edge.service, edge.passed)
-  @incoming.move(binding, from, incoming_list(edge.service, passed))
+  to = incoming_list(edge.service, passed)
+  @incoming.move(binding, incoming_list(edge.service, edge.passed), to)
+  @incoming.rotate_to(to, binding)
   changed = Edge { ..edge, passed }
   @edges[binding] = changed
   adjust(edit @holds, edge.service, Int(changed.is_hold()) - Int(edge.is_hold()))
+}
+
+// Sends the bindings that `first_into` and `next_into` give before this one to the back.
+pub fn Bindings.skip_to(edit self, binding: u32) {
+  proved require @has(binding)
+
+  claim identical(self, Bindings { ..old self, incoming: @incoming })
+
+  edge = @edges[binding]
+  @incoming.rotate_to(incoming_list(edge.service, edge.passed), binding)
 }
 
 fn adjust(edit counts: List<u32>, at: u32, change: Int) {

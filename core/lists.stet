@@ -94,6 +94,32 @@ pub fn Lists.push(edit self, list: Int, item: u32) {
   @seats = proof_only(@seats.with_item_at(item, Seat { list, order: @seats[last].order + 1 }))
 }
 
+// Makes an item the first of its list. Those that were ahead of it go to the end, in order.
+pub fn Lists.rotate_to(edit self, list: Int, item: u32) {
+  proved require list != nowhere and @home(item) == list
+
+  claim @is_moved(old self, item, list)
+
+  first = @firsts[list]
+  if item == first { return }
+  last = @links[first].previous
+  @links[last].next = first
+  @links[@links[item].previous].next = end
+  @firsts[list] = item
+
+  spec lap = @seats[last].order - @seats[first].order + 1
+  spec order = @seats[item].order
+  @seats = proof_only(
+    @seats.map(seat => {
+      if seat.list == list and seat.order < order {
+        Seat { list, order: seat.order + lap }
+      } else {
+        seat
+      }
+    })
+  )
+}
+
 // Takes an item out of its list.
 pub fn Lists.remove(edit self, list: Int, item: u32) {
   proved require list != nowhere and @home(item) == list

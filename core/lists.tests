@@ -1,12 +1,12 @@
 type ListNumber = Int where 0 <= it < 3
 type Item = u32 where it < 6
 
-// Each step puts an item in a list, or in none.
-test "the lists agree with plain Lists" (steps: List<(Item, ListNumber?)>) {
+// Each step puts an item in a list, or in none, and may then rotate that list to the item.
+test "the lists agree with plain Lists" (steps: List<(Item, ListNumber?, Bool)>) {
   var lists = Lists(), model = List.filled(3, List<u32>())
   lists.grow_lists(3)
   lists.grow_items(6)
-  for (item, target) in steps {
+  for (item, target, rotates) in steps {
     source = model.find_where(items => items.has(item))
     match (source, target) {
       (some(from), some(to)) => lists.move(item, from, to)
@@ -20,6 +20,11 @@ test "the lists agree with plain Lists" (steps: List<(Item, ListNumber?)>) {
         model[list].push_unique(item)
       } else {
         model[list].retain(other => other != item)
+      }
+
+      if rotates and model[list].find(item) is some(at) {
+        lists.rotate_to(list, item)
+        model[list] = model[list][at..] + model[list][..at]
       }
 
       expect lists.items(list) == model[list]

@@ -410,19 +410,20 @@ fn Graph.settle(edit self, doubt: Doubt) {
   claim @follows(old self) and @is_falling(none, none)
 
   match @other_support(doubt) {
-    some(offer) => @assign(doubt.process, offer)
+    some(binding) => {
+      @assign(doubt.process, @offer(binding))
+      @bindings.skip_to(binding)  // Otherwise every search would pass the same weak offers.
+    }
     none => @reset(doubt.process)
   }
 }
 
-// Finds an offer that's as strong as the standing in doubt. A weaker one won't do, even at the same
-// rank, since it might come from a process that this one supports.
-fn Graph.other_support(self, doubt: Doubt) -> Standing? {
+// Finds a binding whose offer is as strong as the standing in doubt. A weaker one won't do, even at
+// the same rank, since it might come from a process that this one supports.
+fn Graph.other_support(self, doubt: Doubt) -> u32? {
   claim if result is some(found) {
-    found.support is some(support)
-      and @bindings.is_into(support, doubt.process, doubt.standing.rank)
-      and found == @offer(support)
-      and not doubt.standing.is_stronger_than(found)
+    @bindings.is_into(found, doubt.process, doubt.standing.rank)
+      and not doubt.standing.is_stronger_than(@offer(found))
   }
 
   var next = @bindings.first_into(doubt.process, doubt.standing.rank)
@@ -431,8 +432,7 @@ fn Graph.other_support(self, doubt: Doubt) -> Standing? {
       @bindings.is_into(ahead, doubt.process, doubt.standing.rank)
     }
 
-    offer = @offer(binding)
-    if not doubt.standing.is_stronger_than(offer) { return offer }
+    if not doubt.standing.is_stronger_than(@offer(binding)) { return binding }
     next = @bindings.next_into(binding)
   }
 
