@@ -132,8 +132,8 @@ pub fn Bindings.next_from(self, binding: u32) -> u32? {
 // These two go through the bindings that pass one rank to a service.
 pub fn Bindings.first_into(self, service: u32, passed: Rank) -> u32? {
   claim if result is some(binding) { @is_into(binding, service, passed) }
-  claim if result is none {
-    every other: u32 { not @is_into(other, service, passed) }
+  claim every other: u32 {
+    @is_left_into(result, other) == @is_into(other, service, passed)
   }
 
   @incoming.first(incoming_list(service, passed))
@@ -144,6 +144,10 @@ pub fn Bindings.next_into(self, binding: u32) -> u32? {
 
   claim if result is some(next) {
     @is_into(next, @edges[binding].service, @edges[binding].passed)
+  }
+
+  claim every other: u32 {
+    @is_left_into(result, other) == (@is_left_into(binding, other) and other != binding)
   }
 
   @incoming.after(binding)
@@ -170,6 +174,11 @@ pub spec fn Bindings.is_into(self, binding: u32, service: u32, passed: Rank) -> 
 // Whether a walk through a client's bindings that's about to visit `next` has yet to visit this.
 pub spec fn Bindings.is_left(self, next: u32?, binding: Int) -> Bool {
   @outgoing.is_left(next, binding)
+}
+
+// The same, for a walk through the bindings that pass one rank to a service.
+pub spec fn Bindings.is_left_into(self, next: u32?, binding: Int) -> Bool {
+  @incoming.is_left(next, binding)
 }
 
 // Nothing differs but the ranks that are passed.

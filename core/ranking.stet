@@ -424,12 +424,18 @@ fn Graph.other_support(self, doubt: Doubt) -> u32? {
   claim if result is some(found) {
     @bindings.is_into(found, doubt.process, doubt.standing.rank)
       and not doubt.standing.is_stronger_than(@offer(found))
+  } else {
+    every binding: u32 { not @can_take_over(binding, doubt) }
   }
 
   var next = @bindings.first_into(doubt.process, doubt.standing.rank)
   while next is some(binding) {
     invariant if next is some(ahead) {
       @bindings.is_into(ahead, doubt.process, doubt.standing.rank)
+    }
+
+    invariant every other: u32 {
+      if @can_take_over(other, doubt) { @bindings.is_left_into(next, other) }
     }
 
     if not doubt.standing.is_stronger_than(@offer(binding)) { return binding }

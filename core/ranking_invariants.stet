@@ -189,6 +189,15 @@ spec fn Graph.is_cut_off(self, doubt: Doubt, unvisited: u32?) -> Bool {
     or not (@is_above_own(edge.client) or @bindings.is_left(unvisited, support))
 }
 
+// The binding passes the rank in doubt, and comes from a stronger process.
+spec fn Graph.can_take_over(self, binding: u32, doubt: Doubt) -> Bool {
+  edge = @bindings.edges.get(binding) else return false
+  client = @nodes.get(edge.client) else return false
+  @bindings.is_into(binding, doubt.process, doubt.standing.rank)
+    and Int(edge.passed) == @due(edge)
+    and client.standing.is_stronger_than(doubt.standing)
+}
+
 spec fn Graph.is_above_own(self, process: u32) -> Bool {
   @nodes.get(process) is some(node) and node.standing.rank.outranks(node.visibility.rank)
 }
