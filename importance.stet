@@ -71,6 +71,9 @@ pub type Manager {
   claim @graph.is_at_rest() and @schedule.matches(@graph)
   claim every slot: u32 { @process_slots.is_used(slot) == @graph.has(slot) }
   claim every slot: u32 { @binding_slots.is_used(slot) == @graph.bindings.has(slot) }
+  claim every slot: u32 { not @process_slots.is_used(slot) or slot < @processes.size }
+  // A name never changes, and only `set_memory` changes a size.
+  claim every pub method except [set_memory] { @keeps_details(old self, but: none) }
   // An id that's gone never comes back.
   claim every pub method { @revives_nothing(old self) }
   // Only `take_changes` alters what the host is taken to know.
@@ -96,6 +99,7 @@ pub fn Manager.start(
   memory: Size = 0,
 ) -> ProcessId {
   claim not (old self).has_issued(result) and @visibility(result) == visibility
+  claim @is_named(result, old name) and @memory(result) == memory
   claim @keeps_processes(old self, but: result) and @keeps_bindings(old self, but: none)
 
   handle = @process_slots.acquire()
@@ -153,6 +157,8 @@ pub fn Manager.set_visibility(edit self, process: ProcessId, visibility: Visibil
 
 pub fn Manager.set_memory(edit self, process: ProcessId, memory: Size) fails NoSuchProcess {
   claim fails == not (old self).has(process)
+  claim if succeeds { @memory(process) == memory }
+  claim @keeps_details(old self, but: process)
   claim identical(self, Manager { ..old self, processes: @processes })
 
   slot = @slot_of(process)
@@ -213,6 +219,9 @@ pub fn Manager.has(self, process: ProcessId) -> Bool {
 }
 
 pub fn Manager.name(self, process: ProcessId) -> Str fails NoSuchProcess {
+  claim fails == not @has(process)
+  claim if succeeds { @is_named(process, result) }
+
   @processes[@slot_of(process)].name
 }
 
@@ -300,6 +309,11 @@ pub fn Manager.next_to_end(self) -> ProcessId? {
 pub fn Manager.reclaim(edit self, wanted: Size, up_to: Rank = :perceptible) -> Reclaimed {
   claim result.shortfall == max(wanted - result.ended.sum(each => each.memory), 0)
   claim every each in result.ended { not each.rank.outranks(up_to) }
+
+  // It goes by the sizes that the caller gave.
+  claim every each in result.ended {
+    (old self).is_named(each.process, each.name) and (old self).memory(each.process) == each.memory
+  }
 
   // Nothing is ended once enough is free.
   claim if result.ended.last() is some(last) {

@@ -10,6 +10,27 @@ pub spec fn Manager.visibility(self, process: ProcessId) -> Visibility? {
   if @process_slots.has(process.handle) { @graph.visibility(process.handle.slot) } else { none }
 }
 
+// Whether a process exists with this name.
+pub spec fn Manager.is_named(self, process: ProcessId, name: Str) -> Bool {
+  @details(process) is some(details) and details.name == name
+}
+
+// This is none if there's no such process.
+pub spec fn Manager.memory(self, process: ProcessId) -> Size? { @details(process)?.memory }
+
+spec fn Manager.details(self, process: ProcessId) -> Process? {
+  if @has(process) { @processes.get(process.handle.slot) } else { none }
+}
+
+// Each process that's in both has the same name, and all but this one have the same size.
+pub spec fn Manager.keeps_details(self, before: Manager, but: ProcessId?) -> Bool {
+  every process: ProcessId {
+    if @details(process) is some(now) and before.details(process) is some(was) {
+      now.name == was.name and (but == process or now.memory == was.memory)
+    }
+  }
+}
+
 // This is none if there's no such binding.
 pub spec fn Manager.binding(self, binding: BindingId) -> Binding? {
   if not @binding_slots.has(binding.handle) { return none }
