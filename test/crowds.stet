@@ -29,19 +29,20 @@ fn reclaim_past_callbacks() {
 }
 
 // All of these pass the service the same rank, but only an app is as near to a source as the last.
-type Client = app | own_worker | helper_of_an_app
+type Client = app | app_shown_later | own_worker | helper_of_an_app
 type Arrival = apps_first | apps_last | mixed
 type Departure = hides | unbinds | exits
 
 fn join(edit phone: Manager, service: ProcessId, kind: Client) {
   client = phone.start(kind.name, if kind == :app { :visible } else { :hidden })
   match kind {
-    :app => {}
+    :app | :app_shown_later => {}
     :own_worker => phone.bind(service, client)
     :helper_of_an_app => phone.bind(phone.start("other app", :visible), client)
   }
 
   phone.bind(client, service)
+  if kind == :app_shown_later { phone.set_visibility(client, :visible) }
 }
 
 // The app that the service's rank comes from leaves, while another is still there.
@@ -74,7 +75,10 @@ fn pass_around(edit rng: random.Rng, arrival: Arrival, spare_apps: Size) {
 
   deadline = Clock.monotonic() + time_limit
   for round in 0..size + spare_apps {
-    if round < size { join(edit phone, service, :app) }
+    if round < size {
+      join(edit phone, service, if rng.chance(0.5) { :app } else { :app_shown_later })
+    }
+
     hand_over(edit phone, service, Departure.all[rng.below(Departure.all.size)])
     confirm(Clock.monotonic() < deadline, "handovers stay quick: {arrival}, {spare_apps} spare")
   }
