@@ -55,10 +55,14 @@ A binding passes its client's rank, or its cap if that's lower. A process has th
 
 An app, which is any process that isn't hidden, is ended before the hidden helpers that it reaches through bindings with no cap. NOTES.md gives the whole order among equals.
 
-Given an id that's gone, `stop` and `unbind` return false, and a call that needs the process fails with `NoSuchProcess`.
+Given an id that's gone, `stop` and `unbind` return false, and a call that needs the process fails with `NoSuchProcess`. Nothing ties an id to its Manager, so one from another Manager may name the wrong process or binding.
 
 ## Speed
-A change recomputes only the processes whose rank it raises or whose chain ran through it, and looks only at their bindings. It stops early at a service that has another client as good. The field `recomputed` counts that work. These times are from one run of bench/main.stet at each size.
+A change recomputes only the processes whose rank it raises or whose chain ran through it, and looks only at their bindings. The field `recomputed` counts those processes.
+
+It usually stops early at a service that has another client which passes the same rank by a chain that's no longer. If the others' chains are all longer, everything whose chain ran through the service is recomputed, though no rank changes. So a run of changes, or one `reclaim`, can take quadratic time. If each app has a helper that binds the previous app's helper, ending 1,000 apps takes 0.04 s, and ending 10,000 takes 4 s.
+
+These times are from one run of bench/main.stet at each size.
 
 | | 1,000 processes | 1,000,000 |
 |-|-:|-:|
@@ -72,7 +76,8 @@ A change recomputes only the processes whose rank it raises or whose chain ran t
 These are proved of the calls above, for any Manager and after any sequence of calls. The claims are in importance.stet and proved.stet, and rules.stet defines their terms.
 - **Ranks.** `rank` gives exactly what a full recalculation from the visibilities and bindings would. `start`, `stop`, `set_visibility`, `bind` and `unbind` change just the visibilities and bindings that they say, and fail only if they're given a process that doesn't exist.
 - **Cycles.** However a group of processes bind each other, none ranks higher than their own visibilities and their outside clients allow. A hidden group whose outside clients have left is frozen.
-- **Ending.** Each process that `reclaim` ends is a least important one at that moment, and is no higher than `up_to`. `next_to_end` names such a process too, if there are any processes. `reclaim` reports just the processes that it ended, and falls short only if all that's left outranks `up_to`. Going by the sizes that it reports, it stops once enough is free and its shortfall is exact.
+- **Ending.** Each process that `reclaim` ends is a least important one at that moment, and is no higher than `up_to`. `next_to_end` names such a process too, if there are any processes. `reclaim` reports just the processes that it ended, and falls short only if all that's left outranks `up_to`. It stops once enough is free, and its shortfall is exact.
+- **Names and sizes.** `name` and `reclaim` give the name that a process was started with, and `reclaim` counts and reports the size that it was last given.
 - **Helpers.** Whatever an app reaches through bindings with no cap ranks at least as high as the app, and isn't frozen. If it's hidden, `reclaim` doesn't end it and `next_to_end` doesn't name it.
 - **Chains.** `chain` starts at a process that has its rank by its own visibility, follows bindings that exist, and passes exactly the rank of each process along it.
 - **Queues.** `placement` and `members` agree with the ranks. `take_changes` lists every process whose placement differs from the one last reported, with both placements, and no other. Only the rank `:unneeded` is frozen, and a higher rank never earns a worse queue.
@@ -81,8 +86,8 @@ These are proved of the calls above, for any Manager and after any sequence of c
 The proofs cover calls that return. Only `chain` is proved to end, and indexes and arithmetic that the compiler can't prove safe are checked at run time. The claims read the two tables in core/ranks.stet, so which rank a visibility earns, and which queue a running process gets, are only tested.
 
 These are only tested too:
-- That a change recomputes only what it affects. Generated runs check which processes are recomputed, and how often (core/ranking.tests). test/large.stet would never finish if a small change looked at a million processes.
+- That a change recomputes only what it affects. Generated runs check which processes are recomputed, and how often (core/ranking.tests). test/large.stet would never finish if a small change looked at a million processes, and test/crowds.stet fails if handing a service from one app to another keeps looking through its other clients.
 - The order of ending among equals, which each step of generated runs compares with a plain version (tests/order.tests).
-- The order of `members`, that it and `take_changes` list nobody twice, the order, ranks and sizes in `reclaim`'s report, names, and the words of `explain`.
+- The order of `members`, that it and `take_changes` list nobody twice, the order and ranks in `reclaim`'s report, and the words of `explain`.
 
-tests/agreement.tests also compares the proved rules with a plain model that shares no code with the package. A program that imports the package proves some of its internal requirements again, which adds about 15 seconds to its first `stet prove`.
+tests/agreement.tests also compares the proved rules with a plain model that shares no code with the package. A program that imports the package proves some of its internal requirements again, which adds 15 to 30 seconds to its first `stet prove`.
