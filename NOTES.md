@@ -1,25 +1,22 @@
 # Notes
 
 ## Open questions about the spec
-- **May memory pressure end what's on screen?** The spec orders the ending, but doesn't say where it stops, and a payment's helpers "must survive". So by default nothing ranked `visible` or `focused` is ended, even if too little is freed. A caller can lift that.
-- **May a cap pass nothing at all?** We allow it: a cap of `unneeded` declares a use that doesn't protect the service, which can then be frozen while its client runs.
-- **Who goes first when equals wait for each other?** A process normally outlasts a client of the same rank that its chain comes from, and rule 4 makes a helper outlast its app. In a cycle of bindings these can conflict, as when a backup gets its rank through its own helper. Rule 4 wins: once everything at the lowest rank is waiting, the apps go first, even one that isn't in the cycle. The alternative is to end a hidden member of the cycle first, if no app depends on it, which takes a search of the graph.
-- **Is a process "affected" if its chain changes but its rank doesn't?** We say yes. So when a service is left with only clients that have longer chains, all that it supports is recomputed, and `reclaim` can take quadratic time (README.md has an example). Avoiding that takes a different structure for the chains, such as dynamic trees, and new proofs.
-- **Which helpers have to outlast their app?** Rule 4 covers only hidden ones that are bound with no cap. So a helper can be ended just before an app of the same rank if it's `working` itself, or if its binding has a cap, even one above the app's rank. The alternative is to make every service wait for any client that passes it its full rank.
-- **Can a payment go on while its app is off screen?** Only visibility protects an app. If the bank becomes `perceptible` or less, the default `reclaim` may end it and then its helpers, so the host has to keep it `visible` or pass a lower `up_to`. The alternative is a call that pins a process.
-- **May a program have several Managers?** We assume one. An id from another Manager, or one that a copy issued, isn't refused, and `stop` may remove an unrelated process. The alternative is for the caller to give each Manager a tag, which its ids would carry.
+- **What happens to a hold that would end after the clock's last time?** The clock stops at 2^63 - 1 ms. Such a hold, or grace, ends at that time instead, so that moving the clock can end every hold. Once the clock is there, no hold can last at all, so `take_hold` is refused for a fourth reason and there's no grace. The alternative is to refuse every duration that doesn't fit.
+- **Should a hold have a longest duration?** None was given, so an app on screen can be held for years if the host asks for that. The alternative is a limit that the host sets, as it does the grace period.
 
 ## Rules that must always hold
-1. After any change, every process has exactly the rank that a full recalculation would give it.
+1. After any change, every process has exactly the rank that a full recalculation from the visibilities, bindings and holds in force would give it.
 2. A cycle of services can't keep itself important once its outside client leaves.
 3. Under memory pressure, no process is ended while a less important one remains.
-4. The hidden helpers that an app depends on, through bindings with no cap, are never frozen, and are never ended while that app lives. An app is any process that isn't hidden.
-5. The chain given for a process is real: it starts at a process that has its rank by its own visibility, follows bindings that exist, and passes exactly the rank that it explains.
-6. A change recomputes only the part of the graph that it affects.
-7. The id of a process or a binding that's gone never refers to another one.
+4. An app and the hidden helpers that it depends on, through bindings with no cap, are never frozen. Those helpers, unless they're held themselves, are never ended while that app lives. An app is any process that's held or isn't hidden.
+5. The chain given for a process is real: it starts at a process that has its rank by its own visibility or by a hold in force, follows bindings that exist, and passes exactly the rank that it explains.
+6. A change recomputes only the part of the graph that it affects. Moving the clock doesn't go through the holds that are still waiting.
+7. The id of a process, a binding or a hold that's gone never refers to another one.
+8. Holds can't keep anything important for ever. None outlives its end or outranks what its process's visibility earned just before it, and nothing hidden can take another.
 
 ## Other rules
-- "Affected" in rule 6 means that the process's rank rises, or that its chain ran through what changed: the binding that was removed, the process that was stopped or given a visibility, or a process whose rank rises. Such a process may be recomputed and end up with the rank that it had.
+- "Affected" in rule 6 means that the process's rank rises, or that its chain ran through what changed: the binding that was removed, the process that was stopped, was given a visibility, or gained or lost a hold, or a process whose rank rises. Such a process may be recomputed and end up with the rank that it had.
+- For the order of ending, a held process is an app and isn't hidden, even if its only hold is its grace.
 - A process waits to be ended while its chain comes from a client of the same rank. A hidden one also waits while another process that isn't frozen binds it with no cap. Of the processes at the lowest rank that aren't waiting, the one that has been in that state longest goes first, whatever its size.
 - If all of them are waiting, which takes a cycle, an app goes first, or else a hidden process whose rank comes straight through a cap. Again it's the one that has been in that state longest.
 - A process that would free no memory is still ended before a more important one.
@@ -27,5 +24,17 @@
 - `take_changes` leaves out processes that are gone, and any move that was undone since it was last called.
 - The changes in one `take_changes` are a batch, and aren't in order of dependency. An app may be listed for thawing before its helper is.
 - Several processes may be focused at once. A process may bind itself, to no effect, or bind one service several times, and each binding counts until it's removed.
-- A new hidden process is frozen until something important binds it.
-- A process's own visibility is its chain if that's enough for its rank. Otherwise the chain is any that justifies the rank, and can depend on the order of earlier changes.
+- A new hidden process is frozen until something important binds it. It gets no grace.
+- A process's own visibility is its chain if that's enough for its rank. Otherwise one of its holds is, if that's enough: of those, the one that ends last, and then the first taken. Failing that, the chain is any that justifies the rank, and can depend on the order of earlier changes.
+- If a hold could be refused for several reasons, the host is told the first of these: the process is gone, the rank would be `unneeded`, the duration isn't positive, the clock is at its last time.
+- Holds run out one at a time, in the order of the report, and each is a change of its own. So one long move also leaves the same chains and order of ending as many short ones.
+- A grace hold is reported like any other when it runs out or is cut short. The host can release it by the id in a chain, and hiding the process again doesn't bring it back.
+- A negative grace period is refused.
+
+The owner has decided these:
+- By default, memory pressure ends nothing that's ranked `visible` or `focused`, even if too little is freed. A caller can lift that.
+- A cap of `unneeded` is allowed. It declares a use that doesn't protect the service, which can then be frozen while its client runs.
+- Where equals wait for each other in a cycle, rule 4 wins. Once everything at the lowest rank is waiting, the apps go first, even one that isn't in the cycle.
+- A process is affected if its chain changes, even if its rank doesn't. So when a service is left with only clients that have longer chains, all that it supports is recomputed, and a run of changes can take quadratic time.
+- Only hidden helpers that are bound with no cap have to outlast their app. One can be ended just before an app of the same rank if it's `working` itself, or if its binding has a cap, even one above the app's rank.
+- A program has one Manager. An id from another Manager, or one that a copy issued, isn't refused, and may name an unrelated process, binding or hold.
