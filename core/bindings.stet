@@ -7,8 +7,8 @@ import ./slots { put }
 // `passed` is the rank that the binding passes now.
 pub data Edge { client: u32, service: u32, cap: Rank, passed: Rank }
 
-// A running process holds another if it binds it with no cap.
-pub fn Edge.is_hold(self) -> Bool {
+// A running process relies on another if it binds it with no cap.
+pub fn Edge.is_reliance(self) -> Bool {
   @cap == :focused and @passed != :unneeded and @client != @service
 }
 
@@ -21,13 +21,14 @@ pub type Bindings {
   outgoing: Lists = Lists(),
   incoming: Lists = Lists(),
 
-  // For each process, the number of bindings that hold it.
-  holds: List<u32> = [],
+  // For each process, the number of bindings by which another relies on it.
+  reliances: List<u32> = [],
 }
-  claim @outgoing.list_count() == @holds.size and @incoming.list_count() == @holds.size * rank_count
+  claim @outgoing.list_count() == @reliances.size
+    and @incoming.list_count() == @reliances.size * rank_count
   claim @outgoing.item_count() == @edges.size and @incoming.item_count() == @edges.size
   claim every binding in 0..@edges.size { @is_indexed(binding) }
-  claim every process, count in @holds { count == hold_count(@edges, process) }
+  claim every process, count in @reliances { count == reliance_count(@edges, process) }
 
 pub fn Bindings.new() -> Bindings {
   claim result.edges.is_empty() and result.process_count() == 0
@@ -42,7 +43,7 @@ pub fn Bindings.grow(edit self, count: Size) {
 
   @outgoing.grow_lists(count)
   @incoming.grow_lists(count * rank_count)
-  @holds.grow_to(count, 0)
+  @reliances.grow_to(count, 0)
 }
 
 // The number must be the next new one, or that of a binding that was removed.
@@ -57,7 +58,7 @@ pub fn Bindings.add(edit self, binding: u32, edge: Edge) {
   @outgoing.push(edge.client, binding)
   @incoming.push(incoming_list(edge.service, edge.passed), binding)
   @incoming.rotate_to(incoming_list(edge.service, edge.passed), binding)
-  adjust(edit @holds, edge.service, Int(edge.is_hold()))
+  adjust(edit @reliances, edge.service, Int(edge.is_reliance()))
 }
 
 // The binding's row stays until its number is reused, and passes nothing.
@@ -72,7 +73,7 @@ pub fn Bindings.remove(edit self, binding: u32) {
   @outgoing.remove(edge.client, binding)
   @incoming.remove(incoming_list(edge.service, edge.passed), binding)
   @edges[binding] = Edge { ..edge, cap: :unneeded, passed: :unneeded }
-  adjust(edit @holds, edge.service, -Int(edge.is_hold()))
+  adjust(edit @reliances, edge.service, -Int(edge.is_reliance()))
 }
 
 pub fn Bindings.set_passed(edit self, binding: u32, passed: Rank) {
@@ -87,7 +88,7 @@ pub fn Bindings.set_passed(edit self, binding: u32, passed: Rank) {
   @incoming.rotate_to(to, binding)
   changed = Edge { ..edge, passed }
   @edges[binding] = changed
-  adjust(edit @holds, edge.service, Int(changed.is_hold()) - Int(edge.is_hold()))
+  adjust(edit @reliances, edge.service, Int(changed.is_reliance()) - Int(edge.is_reliance()))
 }
 
 // Sends the bindings that `first_into` and `next_into` give before this one to the back.
@@ -104,10 +105,10 @@ fn adjust(edit counts: List<u32>, at: u32, change: Int) {
   if change != 0 { counts[at] = u32(counts[at] + change) }
 }
 
-pub fn Bindings.is_held(self, process: u32) -> Bool {
-  claim result == any edge in @edges { edge.service == process and edge.is_hold() }
+pub fn Bindings.is_relied_on(self, process: u32) -> Bool {
+  claim result == any edge in @edges { edge.service == process and edge.is_reliance() }
 
-  @holds[process] > 0
+  @reliances[process] > 0
 }
 
 // These two go through a client's bindings.
@@ -155,7 +156,7 @@ pub fn Bindings.next_into(self, binding: u32) -> u32? {
 
 fn incoming_list(service: u32, passed: Rank) -> Int { Int(service) * rank_count + Int(passed) }
 
-pub spec fn Bindings.process_count(self) -> Int { @holds.size }
+pub spec fn Bindings.process_count(self) -> Int { @reliances.size }
 
 // Whether a binding has been added, and not removed since.
 pub spec fn Bindings.has(self, binding: Int) -> Bool { @outgoing.home(binding) != nowhere }
@@ -190,23 +191,25 @@ pub spec fn Bindings.declares_the_same(self, before: Bindings) -> Bool {
     }
 }
 
-// The binding's row is this edge, and nothing differs but that binding and its service's holds.
+// The binding's row is this edge, and nothing differs but that binding and its service's count.
 pub spec fn Bindings.replaces(self, before: Bindings, binding: u32, edge: Edge) -> Bool {
   @edges.get(binding) == edge
     and @edges.size == max(before.edges.size, binding + 1)
-    and @holds.size == before.holds.size
+    and @reliances.size == before.reliances.size
     and (every other: u32 {
       other == binding
         or (@edges.get(other) == before.edges.get(other) and @has(other) == before.has(other))
     })
-    and every process, count in @holds { process == edge.service or count == before.holds[process] }
+    and every process, count in @reliances {
+      process == edge.service or count == before.reliances[process]
+    }
 }
 
 // A binding is in its client's list and its service's. One that was removed is in neither.
 spec fn Bindings.is_indexed(self, binding: Int) -> Bool {
   edge = @edges.get(binding) else return false
-  edge.client < @holds.size
-    and edge.service < @holds.size
+  edge.client < @reliances.size
+    and edge.service < @reliances.size
     and if @has(binding) {
       @outgoing.home(binding) == edge.client
         and @incoming.home(binding) == incoming_list(edge.service, edge.passed)
@@ -215,6 +218,6 @@ spec fn Bindings.is_indexed(self, binding: Int) -> Bool {
     }
 }
 
-spec fn hold_count(edges: [Edge], process: Int) -> Int {
-  edges.count(edge => edge.service == process and edge.is_hold())
+spec fn reliance_count(edges: [Edge], process: Int) -> Int {
+  edges.count(edge => edge.service == process and edge.is_reliance())
 }

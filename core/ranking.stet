@@ -41,8 +41,8 @@ pub type Turn =
   | ready
   // An app whose rank comes from a client of the same rank.
   | dependent_app
-  // A hidden process whose rank comes through a cap, but which another holds.
-  | held_helper
+  // A hidden process whose rank comes through a cap, but which another relies on.
+  | needed_helper
   // A hidden process whose rank comes from a client of the same rank.
   | dependent_helper
 
@@ -93,7 +93,7 @@ pub fn Graph.turn(self, process: u32) -> Turn {
   }
 
   if standing.depth > 0 { return :dependent_helper }
-  if @bindings.is_held(process) { :held_helper } else { :ready }
+  if @bindings.is_relied_on(process) { :needed_helper } else { :ready }
 }
 
 // The number must be the next new one, or that of a process that was removed.

@@ -60,7 +60,7 @@ internal spec fn weakness(phone: Manager, process: ProcessId) -> Int {
   (ranks.rank_count - Int(node.standing.rank)) * (1 << 57) + node.standing.depth
 }
 
-// What an app depends on ranks at least as high as the app, and is held.
+// What an app depends on ranks at least as high as the app, and is relied on.
 internal proof fn helper_keeps_up(phone: Manager, app: ProcessId, helper: ProcessId, links: Int) {
   require phone.is_app(app)
   decreases max(links, 0)
@@ -68,7 +68,7 @@ internal proof fn helper_keeps_up(phone: Manager, app: ProcessId, helper: Proces
   claim if phone.depends_on(app, helper, links) {
     phone.has(helper)
       and phone.level(helper) >= phone.level(app) > 0
-      and (helper == app or is_held(phone, helper))
+      and (helper == app or is_relied_on(phone, helper))
   }
 
   if links > 0 {
@@ -78,7 +78,7 @@ internal proof fn helper_keeps_up(phone: Manager, app: ProcessId, helper: Proces
           and phone.depends_on(app, binding.client, links - 1) {
         phone.has(binding.service)
           and phone.level(binding.service) >= phone.level(app)
-          and (binding.service == app or is_held(phone, binding.service))
+          and (binding.service == app or is_relied_on(phone, binding.service))
       }
     } by {
       if phone.binding(id) is some(binding) {
@@ -88,8 +88,10 @@ internal proof fn helper_keeps_up(phone: Manager, app: ProcessId, helper: Proces
   }
 }
 
-spec fn is_held(phone: Manager, process: ProcessId) -> Bool {
-  any edge in phone.graph.bindings.edges { edge.service == process.handle.slot and edge.is_hold() }
+spec fn is_relied_on(phone: Manager, process: ProcessId) -> Bool {
+  any edge in phone.graph.bindings.edges {
+    edge.service == process.handle.slot and edge.is_reliance()
+  }
 }
 
 // A helper of the lowest rank has an app of that rank, whose turn is earlier.
