@@ -54,7 +54,7 @@ pub data Ended { process: ProcessId, name: Text, rank: Rank, memory: Size }
 // `ended` is in order. `shortfall` is the memory that was wanted and couldn't be freed.
 pub data Reclaimed { ended: List<Ended>, shortfall: Size }
 
-type Process { name: Text, memory: Size }
+type Process { name: Text, memory: Size, visibility: Visibility }
 
 // The processes of one device, and the bindings between them. Every call leaves all the ranks up to
 // date.
@@ -72,6 +72,9 @@ pub type Manager {
   claim every slot: u32 { @process_slots.is_used(slot) == @graph.has(slot) }
   claim every slot: u32 { @binding_slots.is_used(slot) == @graph.bindings.has(slot) }
   claim every slot: u32 { not @process_slots.is_used(slot) or slot < @processes.size }
+  claim every slot: u32 {
+    not @process_slots.is_used(slot) or @graph.own_rank(slot) == @processes[slot].visibility.rank
+  }
   // A name never changes, and only `set_memory` changes a size.
   claim every pub method except [set_memory] { @keeps_details(old self, but: none) }
   // An id that's gone never comes back.
@@ -103,8 +106,8 @@ pub fn Manager.start(
   claim @keeps_processes(old self, but: result) and @keeps_bindings(old self, but: none)
 
   handle = @process_slots.acquire()
-  put(edit @processes, handle.slot, Process { name, memory })
-  @graph.add_process(handle.slot, visibility)
+  put(edit @processes, handle.slot, Process { name, memory, visibility })
+  @graph.add_process(handle.slot, visibility.rank)
   @schedule.add(handle.slot, visibility.rank)
   ProcessId { handle }
 }
@@ -150,7 +153,9 @@ pub fn Manager.set_visibility(edit self, process: ProcessId, visibility: Visibil
   claim if succeeds { @visibility(process) == visibility } else { identical(self, old self) }
   claim @keeps_processes(old self, but: process) and @keeps_bindings(old self, but: none)
 
-  @graph.set_visibility(@slot_of(process), visibility)
+  slot = @slot_of(process)
+  @processes[slot].visibility = visibility
+  @graph.set_own_rank(slot, visibility.rank)
   @recomputed += @graph.touched.size
   @schedule.follow(@graph)
 }
@@ -158,7 +163,7 @@ pub fn Manager.set_visibility(edit self, process: ProcessId, visibility: Visibil
 pub fn Manager.set_memory(edit self, process: ProcessId, memory: Size) fails NoSuchProcess {
   claim fails == not (old self).has(process)
   claim if succeeds { @memory(process) == memory }
-  claim @keeps_details(old self, but: process)
+  claim @keeps_details(old self, but: process) and @keeps_processes(old self, but: none)
   claim identical(self, Manager { ..old self, processes: @processes })
 
   slot = @slot_of(process)
@@ -342,7 +347,7 @@ pub fn Manager.reclaim(edit self, wanted: Size, up_to: Rank = :perceptible) -> R
     rank = @graph.standing(slot).rank
     if rank.outranks(up_to) { break }
 
-    Process { name, memory } = @processes[slot]
+    Process { name, memory, .. } = @processes[slot]
     ended.push(Ended { process, name, rank, memory })
     freed += memory
     @stop(process)
@@ -369,7 +374,7 @@ pub fn Manager.chain(self, process: ProcessId) -> Chain fails NoSuchProcess {
   }
 
   links.reverse()
-  Chain { source: @id_at(slot), visibility: @graph.nodes[slot].visibility, links }
+  Chain { source: @id_at(slot), visibility: @processes[slot].visibility, links }
 }
 
 // Returns a process's chain in words, as in "bank (focused) -> sync (capped at background) ->

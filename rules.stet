@@ -7,7 +7,7 @@ pub spec data Binding { client: ProcessId, service: ProcessId, cap: Rank }
 
 // This is none if there's no such process.
 pub spec fn Manager.visibility(self, process: ProcessId) -> Visibility? {
-  if @process_slots.has(process.handle) { @graph.visibility(process.handle.slot) } else { none }
+  @details(process)?.visibility
 }
 
 // Whether a process exists with this name.
@@ -19,7 +19,7 @@ pub spec fn Manager.is_named(self, process: ProcessId, name: Str) -> Bool {
 pub spec fn Manager.memory(self, process: ProcessId) -> Size? { @details(process)?.memory }
 
 spec fn Manager.details(self, process: ProcessId) -> Process? {
-  if @has(process) { @processes.get(process.handle.slot) } else { none }
+  if @process_slots.has(process.handle) { @processes.get(process.handle.slot) } else { none }
 }
 
 // Each process that's in both has the same name, and all but this one have the same size.

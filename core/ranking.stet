@@ -1,17 +1,17 @@
 // Keeps every process's rank up to date as the graph of bindings changes. Processes and bindings
-// are numbered by the caller.
+// are numbered by the caller, who also says what rank each process has of its own.
 //
 // A process that inherits its rank records one binding as its support. The supports form a forest,
-// whose roots have their ranks by their own visibility. A rise is pushed along the bindings until
-// it stops improving anything. A fall puts just the processes that it supported in doubt. Each of
-// those either finds a stronger process to support it, which ends the matter, or is reset to its
-// own rank. Only when no doubts remain do the reset ones take the best offer that's left, so the
-// members of a cycle can't vouch for each other.
+// whose roots have their own ranks. A rise is pushed along the bindings until it stops improving
+// anything. A fall puts just the processes that it supported in doubt. Each of those either finds a
+// stronger process to support it, which ends the matter, or is reset to its own rank. Only when no
+// doubts remain do the reset ones take the best offer that's left, so the members of a cycle can't
+// vouch for each other.
 
 part ranking_invariants
 
 import ./bindings { Bindings, Edge }
-import ./ranks { Rank, Visibility, passed_rank, rank_count }
+import ./ranks { Rank, passed_rank, rank_count }
 import ./slots { put }
 
 // A process's rank, and the reason for it.
@@ -32,10 +32,10 @@ pub fn Standing.is_stronger_than(self, other: Standing) -> Bool {
   if @rank == other.rank { @depth < other.depth } else { @rank.outranks(other.rank) }
 }
 
-pub data Node { visibility: Visibility, standing: Standing }
+pub data Node { own_rank: Rank, standing: Standing }
 
-// Processes of one rank are ended in this order. An app is any process that isn't hidden, and all
-// the apps come before any helper that one of them may be using.
+// Processes of one rank are ended in this order. An app is any process whose own rank is above
+// :unneeded, and all the apps come before any helper that one of them may be using.
 pub type Turn =
   // It waits for nobody.
   | ready
@@ -86,9 +86,9 @@ pub fn Graph.new() -> Graph {
 pub fn Graph.standing(self, process: u32) -> Standing { @nodes[process].standing }
 
 pub fn Graph.turn(self, process: u32) -> Turn {
-  Node { visibility, standing } = @nodes[process]
+  Node { own_rank, standing } = @nodes[process]
   if standing.support is none { return :ready }
-  if visibility != :hidden {
+  if own_rank != :unneeded {
     return if standing.depth > 0 { :dependent_app } else { :ready }
   }
 
@@ -97,18 +97,18 @@ pub fn Graph.turn(self, process: u32) -> Turn {
 }
 
 // The number must be the next new one, or that of a process that was removed.
-pub fn Graph.add_process(edit self, process: u32, visibility: Visibility) {
+pub fn Graph.add_process(edit self, process: u32, own_rank: Rank) {
   proved require @is_at_rest() and not @has(process)
 
   claim @is_at_rest() and @has(process) and @turn(process) == :ready
-  claim @nodes[process] == Node { visibility, standing: Standing { rank: visibility.rank } }
+  claim @nodes[process] == Node { own_rank, standing: Standing { rank: own_rank } }
   claim @keeps_bindings(old self, but: none) and @keeps_processes(old self, but: process)
   claim every other: u32 {
     if (old self).has(other) { @is_unmoved(old self, other) }
   }
 
   @begin_change()
-  put(edit @nodes, process, Node { visibility, standing: Standing { rank: visibility.rank } })
+  put(edit @nodes, process, Node { own_rank, standing: Standing { rank: own_rank } })
   @bindings.grow(@nodes.size)
   @present = proof_only(range_list(0, @nodes.size).map(at => at == process or (old self).has(at)))
 }
@@ -128,16 +128,15 @@ pub fn Graph.add_binding(edit self, binding: u32, client: u32, service: u32, cap
   @spread()
 }
 
-pub fn Graph.set_visibility(edit self, process: u32, visibility: Visibility) {
+pub fn Graph.set_own_rank(edit self, process: u32, own_rank: Rank) {
   proved require @is_at_rest() and @has(process)
 
-  claim @is_at_rest() and @lists_moves(old self) and @visibility(process) == visibility
+  claim @is_at_rest() and @lists_moves(old self) and @own_rank(process) == own_rank
   claim @keeps_bindings(old self, but: none) and @keeps_processes(old self, but: process)
 
   @begin_change()
-  @nodes[process].visibility = visibility
+  @nodes[process].own_rank = own_rank
   @requeued.push(process)
-  own_rank = visibility.rank
   current = @standing(process)
   if own_rank.outranks(current.rank) {
     @raise(process, Standing { rank: own_rank })
@@ -174,7 +173,7 @@ pub fn Graph.remove_process(edit self, process: u32) {
 
   @begin_change()
   @drop_incoming(process)
-  @nodes[process].visibility = :hidden
+  @nodes[process].own_rank = :unneeded
   @reset(process)
   @repair()
 
@@ -451,7 +450,7 @@ fn Graph.reset(edit self, process: u32) {
 
   claim @follows(old self) and @is_falling(none, none) and @touched.has(process)
 
-  rank = @nodes[process].visibility.rank
+  rank = @nodes[process].own_rank
   @assign(process, Standing { rank })
   var next = @bindings.first_from(process)
   while next is some(binding) {
@@ -503,8 +502,8 @@ pub data Use { client: u32, service: u32, cap: Rank }
 pub spec fn Graph.has(self, process: Int) -> Bool { @present.get(process) == true }
 
 // This is none if there's no such process.
-pub spec fn Graph.visibility(self, process: Int) -> Visibility? {
-  if @has(process) { @nodes.get(process)?.visibility } else { none }
+pub spec fn Graph.own_rank(self, process: Int) -> Rank? {
+  if @has(process) { @nodes.get(process)?.own_rank } else { none }
 }
 
 // This is none if there's no such binding.
@@ -519,7 +518,7 @@ pub spec fn Graph.use(self, binding: Int) -> Use? {
 
 pub spec fn Graph.keeps_processes(self, before: Graph, but: u32?) -> Bool {
   every process: u32 {
-    but == process or @visibility(process) == before.visibility(process)
+    but == process or @own_rank(process) == before.own_rank(process)
   }
 }
 
@@ -570,13 +569,13 @@ pub spec fn Graph.is_honored(self, edge: Edge) -> Bool {
 
 // The process has its own rank, or else just what a binding from a stronger process passes it.
 pub spec fn Graph.is_justified(self, process: Int) -> Bool {
-  Node { visibility, standing } = @nodes.get(process) else return false
-  support = standing.support else return standing.rank == visibility.rank and standing.depth == 0
+  Node { own_rank, standing } = @nodes.get(process) else return false
+  support = standing.support else return standing.rank == own_rank and standing.depth == 0
   edge = @bindings.edges.get(support) else return false
   client = @nodes.get(edge.client) else return false
   edge.service == process
     and edge.passed == standing.rank
-    and standing.rank.outranks(visibility.rank)
+    and standing.rank.outranks(own_rank)
     and client.standing.is_stronger_than(standing)
     and (standing.depth == 0) == client.standing.rank.outranks(standing.rank)
 }

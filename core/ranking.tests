@@ -4,8 +4,8 @@ const process_count = 8
 
 fn any_process(edit rng: random.Rng) -> u32 { u32(rng.below(process_count)) }
 
-fn any_visibility(edit rng: random.Rng) -> Visibility {
-  if rng.chance(0.6) { :hidden } else { Visibility.all[rng.below(Visibility.all.size)] }
+fn any_own_rank(edit rng: random.Rng) -> Rank {
+  if rng.chance(0.6) { :unneeded } else { Rank.all[rng.below(rank_count)] }
 }
 
 fn Graph.bind_at_random(edit self, edit rng: random.Rng, binding: u32) {
@@ -18,11 +18,11 @@ fn Graph.bind_at_random(edit self, edit rng: random.Rng, binding: u32) {
 test "every change leaves the graph settled" (seed: u32) {
   set_time_limit(120s)
   var graph = Graph(), rng = random.new(seed)
-  for process in 0..process_count { graph.add_process(u32(process), any_visibility(edit rng)) }
+  for process in 0..process_count { graph.add_process(u32(process), any_own_rank(edit rng)) }
   for binding in 0..rng.between(4, 24) { graph.bind_at_random(edit rng, u32(binding)) }
   for _ in 0..30 {
     process = any_process(edit rng)
-    graph.set_visibility(process, any_visibility(edit rng))
+    graph.set_own_rank(process, any_own_rank(edit rng))
     claim graph.is_settled()
 
     replaced = u32(rng.below(graph.bindings.edges.size))
@@ -34,7 +34,7 @@ test "every change leaves the graph settled" (seed: u32) {
     removed = [replaced] + graph.dropped
     claim graph.is_settled()
 
-    graph.add_process(restarted, any_visibility(edit rng))
+    graph.add_process(restarted, any_own_rank(edit rng))
     claim graph.is_settled()
 
     for binding in removed {
@@ -48,7 +48,7 @@ test "every change leaves the graph settled" (seed: u32) {
 test "a relay of services can go on past four billion handovers" {
   var graph = Graph()
   for process in u32(0)..4 {
-    graph.add_process(process, if process == 0 { :focused } else { :hidden })
+    graph.add_process(process, if process == 0 { :focused } else { :unneeded })
   }
 
   graph.add_binding(0, 0, 1, :focused)
@@ -59,14 +59,14 @@ test "a relay of services can go on past four billion handovers" {
     graph.add_binding(u32(graph.bindings.edges.size), second, spare, :focused)
     graph.add_binding(u32(graph.bindings.edges.size), 0, second, :focused)
     graph.remove_process(first)
-    graph.add_process(first, :hidden)
+    graph.add_process(first, :unneeded)
     (first, second, spare) = (second, spare, first)
   }
 
   expect graph.standing(second).rank == :focused and graph.standing(second).depth > u32.max_value()
 }
 
-// What a change is made to: a process's visibility or life, or a binding.
+// What a change is made to: a process's own rank or life, or a binding.
 type Target = process(u32) | binding(u32)
 
 // Whether a change affects a process, as NOTES.md defines that for rule 6.
@@ -96,7 +96,7 @@ fn Graph.expect_local(edit self, target: Target, change: fn(edit Graph)) {
 test "a change recomputes only the processes that it affects" (seed: u32) {
   set_time_limit(120s)
   var graph = Graph(), rng = random.new(seed)
-  for process in 0..process_count { graph.add_process(u32(process), any_visibility(edit rng)) }
+  for process in 0..process_count { graph.add_process(u32(process), any_own_rank(edit rng)) }
   var unused = List.filled_by(rng.between(4, 24), binding => u32(binding))
   for _ in 0..30 {
     for binding in unused {
@@ -104,8 +104,8 @@ test "a change recomputes only the processes that it affects" (seed: u32) {
     }
 
     shown = any_process(edit rng)
-    visibility = any_visibility(edit rng)
-    graph.expect_local(:process(shown), (edit each) => each.set_visibility(shown, visibility))
+    own_rank = any_own_rank(edit rng)
+    graph.expect_local(:process(shown), (edit each) => each.set_own_rank(shown, own_rank))
 
     replaced = u32(rng.below(graph.bindings.edges.size))
     graph.expect_local(:binding(replaced), (edit each) => each.remove_binding(replaced))
@@ -113,7 +113,7 @@ test "a change recomputes only the processes that it affects" (seed: u32) {
     restarted = any_process(edit rng)
     graph.expect_local(:process(restarted), (edit each) => each.remove_process(restarted))
     unused = [replaced] + graph.dropped
-    graph.add_process(restarted, any_visibility(edit rng))
+    graph.add_process(restarted, any_own_rank(edit rng))
     expect graph.touched.is_empty()
   }
 }

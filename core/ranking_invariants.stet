@@ -8,7 +8,7 @@ spec fn Graph.follows(self, before: Graph) -> Bool {
   @bindings.declares_the_same(before.bindings)
     and @nodes.size == before.nodes.size
     and @present == before.present
-    and (every process, node in @nodes { node.visibility == before.nodes[process].visibility })
+    and (every process, node in @nodes { node.own_rank == before.nodes[process].own_rank })
     and @lists_more_moves(before)
 }
 
@@ -72,13 +72,13 @@ spec fn Graph.is_rising(self) -> Bool {
 
 // The process has its own rank, or else at most what a binding from a stronger process offers it.
 spec fn Graph.is_backed(self, process: Int) -> Bool {
-  Node { visibility, standing } = @nodes.get(process) else return false
-  support = standing.support else return standing.rank == visibility.rank and standing.depth == 0
+  Node { own_rank, standing } = @nodes.get(process) else return false
+  support = standing.support else return standing.rank == own_rank and standing.depth == 0
   edge = @bindings.edges.get(support) else return false
   client = @nodes.get(edge.client) else return false
   edge.service == process
     and not standing.rank.outranks(edge.cap)
-    and standing.rank.outranks(visibility.rank)
+    and standing.rank.outranks(own_rank)
     and client.standing.is_stronger_than(standing)
 }
 
@@ -166,13 +166,13 @@ spec fn Graph.is_falling(self, unvisited: u32?, but: u32?) -> Bool {
 
 // The process was justified until its client was reset.
 spec fn Graph.awaits_visit(self, process: u32, unvisited: u32?) -> Bool {
-  Node { visibility, standing } = @nodes.get(process) else return false
+  Node { own_rank, standing } = @nodes.get(process) else return false
   support = standing.support else return false
   edge = @bindings.edges.get(support) else return false
   @bindings.is_left(unvisited, support)
     and edge.service == process
     and edge.passed == standing.rank
-    and standing.rank.outranks(visibility.rank)
+    and standing.rank.outranks(own_rank)
     and (standing.depth == 0 or @level(edge.client) < @level(process))
 }
 
@@ -199,7 +199,7 @@ spec fn Graph.can_take_over(self, binding: u32, doubt: Doubt) -> Bool {
 }
 
 spec fn Graph.is_above_own(self, process: u32) -> Bool {
-  @nodes.get(process) is some(node) and node.standing.rank.outranks(node.visibility.rank)
+  @nodes.get(process) is some(node) and node.standing.rank.outranks(node.own_rank)
 }
 
 // A reset would lower this process, unless it's a frozen one that's being removed.
@@ -207,5 +207,5 @@ spec fn Graph.can_reset(self, process: u32) -> Bool {
   @has(process)
     and @is_falling(none, process)
     and not @is_doubted(process)
-    and (@is_above_own(process) or (@visibility(process) == :hidden and @doubts.is_empty()))
+    and (@is_above_own(process) or (@own_rank(process) == :unneeded and @doubts.is_empty()))
 }

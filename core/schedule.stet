@@ -16,7 +16,7 @@ pub fn Schedule.new() -> Schedule {
   Schedule {}
 }
 
-// A new process has its rank by its own visibility.
+// A new process has its own rank.
 pub fn Schedule.add(edit self, process: u32, rank: Rank) {
   proved require @lacks(process)
 
