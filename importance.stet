@@ -5,6 +5,7 @@ pub module
 
 part rules, proofs/rules_hold
 
+import ./core/holds { Holds, Terms }
 import ./core/ranking { Graph }
 import ./core/ranks
 import ./core/schedule { Schedule }
@@ -22,13 +23,19 @@ pub type Placement = ranks.Placement
 // An id is never reused. Nothing ties it to its Manager, so don't give it to another one.
 pub type ProcessId { handle: Handle }
 pub type BindingId { handle: Handle }
+pub type HoldId { serial: Int }
 
 // Older ids come first.
 ProcessId is Ordered
 BindingId is Ordered
+HoldId is Ordered
 
 pub ProcessId is Shown {
   fn text(self) -> Text { "process {@handle.serial}" }
+}
+
+pub HoldId is Shown {
+  fn text(self) -> Text { "hold {@serial}" }
 }
 
 // The process has been stopped or ended. A call that fails with this changes nothing.
@@ -38,9 +45,18 @@ pub NoSuchProcess is Shown {
   fn text(self) -> Text { "{@process} no longer exists" }
 }
 
-// Why a process has its rank. The source's visibility earns a rank, and the links pass it on in
-// order. There are no links if the process is its own source.
-pub data Chain { source: ProcessId, visibility: Visibility, links: List<Link> }
+// Why a process that exists can't have a hold. A call that fails with this changes nothing.
+pub type HoldRefused =
+  // The process is hidden, or the rank that was asked for is :unneeded.
+  | unneeded
+  | duration_not_positive
+
+// Until its end, a hold counts like a visibility that earns its rank.
+pub data Hold { id: HoldId, process: ProcessId, reason: Text, rank: Rank, end: Int }
+
+// Why a process has its rank. The source's visibility earns a rank, or its hold does if one is
+// given, and the links pass that on in order. There are no links if the process is its own source.
+pub data Chain { source: ProcessId, visibility: Visibility, hold: Hold? = none, links: List<Link> }
 
 // A binding from the process before it in a chain, and the rank that it gives its service.
 pub data Link { binding: BindingId, service: ProcessId, cap: Rank, rank: Rank }
@@ -56,12 +72,13 @@ pub data Reclaimed { ended: List<Ended>, shortfall: Size }
 
 type Process { name: Text, memory: Size, visibility: Visibility }
 
-// The processes of one device, and the bindings between them. Every call leaves all the ranks up to
-// date.
+// The processes of one device, their holds, and the bindings between them. Every call leaves all
+// the ranks up to date.
 pub type Manager {
   process_slots: Slots = Slots(),
   binding_slots: Slots = Slots(),
   processes: List<Process> = [],
+  holds: Holds = Holds(),
   graph: Graph = Graph(),
   schedule: Schedule = Schedule(),
 
@@ -72,9 +89,6 @@ pub type Manager {
   claim every slot: u32 { @process_slots.is_used(slot) == @graph.has(slot) }
   claim every slot: u32 { @binding_slots.is_used(slot) == @graph.bindings.has(slot) }
   claim every slot: u32 { not @process_slots.is_used(slot) or slot < @processes.size }
-  claim every slot: u32 {
-    not @process_slots.is_used(slot) or @graph.own_rank(slot) == @processes[slot].visibility.rank
-  }
   // A name never changes, and only `set_memory` changes a size.
   claim every pub method except [set_memory] { @keeps_details(old self, but: none) }
   // An id that's gone never comes back.
@@ -112,8 +126,8 @@ pub fn Manager.start(
   ProcessId { handle }
 }
 
-// Removes a process that has exited, and its bindings in both directions. Returns false if it was
-// already gone.
+// Removes a process that has exited, with its holds, and its bindings in both directions. Returns
+// false if it was already gone.
 pub fn Manager.stop(edit self, process: ProcessId) -> ignorable Bool {
   claim result == (old self).has(process) and not @has(process)
   claim @keeps_processes(old self, but: process)
@@ -124,6 +138,7 @@ pub fn Manager.stop(edit self, process: ProcessId) -> ignorable Bool {
 
   if not @has(process) { return false }
   slot = process.handle.slot
+  @holds.remove_all_of(slot)
   @graph.remove_process(slot)
   for at, binding in @graph.dropped {
     invariant @binding_slots.issued == old @binding_slots.issued
@@ -155,7 +170,7 @@ pub fn Manager.set_visibility(edit self, process: ProcessId, visibility: Visibil
 
   slot = @slot_of(process)
   @processes[slot].visibility = visibility
-  @graph.set_own_rank(slot, visibility.rank)
+  @graph.set_own_rank(slot, @holds.own_rank(slot, visibility.rank))
   @recomputed += @graph.touched.size
   @schedule.follow(@graph)
 }
@@ -209,6 +224,44 @@ pub fn Manager.unbind(edit self, binding: BindingId) -> ignorable Bool {
   @schedule.follow(@graph)
   @binding_slots.release(binding.handle.slot)
   true
+}
+
+// Keeps a process at a rank for some milliseconds, whatever its visibility becomes. The hold gets
+// the lowest of that rank, :visible, and what the process's own visibility earns now.
+pub fn Manager.take_hold(
+  edit self,
+  process: ProcessId,
+  take reason: Text,
+  duration: Int,
+  rank: Rank = :visible,
+) -> ignorable HoldId fails NoSuchProcess | HoldRefused {
+  slot = @slot_of(process)
+  earned = @processes[slot].visibility.rank
+  granted = ranks.held_rank(rank, earned)
+  if granted == :unneeded { fail HoldRefused.unneeded }
+  if duration <= 0 { fail HoldRefused.duration_not_positive }
+
+  serial = @holds.add(Terms { process: slot, reason, rank: granted, end: duration })
+  @graph.set_own_rank(slot, @holds.own_rank(slot, earned))
+  @recomputed += @graph.touched.size
+  @schedule.follow(@graph)
+  HoldId { serial }
+}
+
+// Removes a hold before its end. Returns false if it was already gone.
+pub fn Manager.release(edit self, id: HoldId) -> ignorable Bool {
+  terms = @holds.remove(id.serial) else return false
+  slot = terms.process
+  @graph.set_own_rank(slot, @holds.own_rank(slot, @processes[slot].visibility.rank))
+  @recomputed += @graph.touched.size
+  @schedule.follow(@graph)
+  true
+}
+
+// Returns none if the hold is gone.
+pub fn Manager.hold(self, id: HoldId) -> Hold? {
+  Terms { process, reason, rank, end } = try @holds.get(id.serial)
+  Hold { id, process: @id_at(process), reason, rank, end }
 }
 
 pub fn Manager.is_bound(self, binding: BindingId) -> Bool {
@@ -374,14 +427,20 @@ pub fn Manager.chain(self, process: ProcessId) -> Chain fails NoSuchProcess {
   }
 
   links.reverse()
-  Chain { source: @id_at(slot), visibility: @processes[slot].visibility, links }
+  visibility = @processes[slot].visibility
+  Chain { source: @id_at(slot), visibility, hold: @hold_above(slot, visibility.rank), links }
 }
 
 // Returns a process's chain in words, as in "bank (focused) -> sync (capped at background) ->
-// disk".
+// disk", or "bank (held for payment until 31000) -> keystore".
 pub fn Manager.explain(self, process: ProcessId) -> Text fails NoSuchProcess {
   chain = @chain(process)
-  var text = "{@name(chain.source)} ({chain.visibility.name})", rank = chain.visibility.rank
+  cause: Text = match chain.hold {
+    some(hold) => "held for {hold.reason} until {hold.end}"
+    none => chain.visibility.name
+  }
+
+  var text = "{@name(chain.source)} ({cause})", rank = chain.hold?.rank else chain.visibility.rank
   for link in chain.links {
     text.add(" -> {@name(link.service)}")
     if link.rank != rank { text.add(" (capped at {link.cap.name})") }
@@ -389,6 +448,16 @@ pub fn Manager.explain(self, process: ProcessId) -> Text fails NoSuchProcess {
   }
 
   text
+}
+
+// Returns a process's strongest hold, if that outranks what its visibility earns.
+fn Manager.hold_above(self, slot: u32, earned: Rank) -> Hold? {
+  hold = @hold_at(try @holds.strongest_of(slot))
+  if hold.rank.outranks(earned) { hold } else { none }
+}
+
+fn Manager.hold_at(self, serial: Int) -> Hold {
+  @hold(HoldId { serial }) else panic("an index lists only the holds that are in force")
 }
 
 fn Manager.ids_of_rank(self, rank: Rank) -> List<ProcessId> {

@@ -38,6 +38,11 @@ pub fn passed_rank(client: Rank, cap: Rank) -> Rank {
   if client.outranks(cap) { cap } else { client }
 }
 
+// The rank of a hold, given the one that was asked for and what its process's visibility earns.
+pub fn held_rank(asked: Rank, earned: Rank) -> Rank {
+  Rank.all[min(min(Int(asked), Int(earned)), Int(Rank.visible))]
+}
+
 // Only what nobody needs is frozen.
 claim every rank: Rank { (rank.placement == :frozen) == (rank == :unneeded) }
 claim every visibility: Visibility { (visibility.rank == :unneeded) == (visibility == :hidden) }

@@ -1,12 +1,13 @@
 // Takes the same steps in the manager and in the plain model, and compares them after each.
 import importance {
-  BindingId, Change, Manager, NoSuchProcess, Placement, ProcessId, Rank, Visibility,
+  BindingId, Change, Hold, HoldId, HoldRefused, Manager, NoSuchProcess, Placement, ProcessId, Rank,
+  Visibility,
 }
 import random
 import ./model { Binding, Model, Process, level, own_level, placement_at }
 import ./order { Order }
 
-// A u8 picks one of the processes or bindings that exist.
+// A u8 picks one of the processes, bindings or holds that exist.
 type Step =
   | start(Visibility)
   | stop(u8)
@@ -16,6 +17,8 @@ type Step =
   | take_changes
   | resize(u8, u8)
   | reclaim(u8, Rank)
+  | hold(u8, Int, Rank)
+  | release(u8)
 
 type Trial {
   phone: Manager = Manager(),
@@ -25,6 +28,7 @@ type Trial {
   // Every id that has been issued, including those that are gone.
   process_ids: List<ProcessId> = [],
   binding_ids: List<BindingId> = [],
+  hold_ids: List<HoldId> = [],
 }
 
 fn picked<T: Copy>(choices: [T], pick: u8) -> T? {
@@ -47,7 +51,13 @@ fn Trial.apply(edit self, step: Step) {
 fn Trial.check_work(self, step: Step, before: Trial) {
   (was, now) = (before.model.levels(), @model.levels())
   shown = if step is :show(pick, _) { @process(pick) } else { none }
-  changed = was.keys().filter(id => shown == id or not now.has(id) or now[id] > was[id])
+  changed = was.keys().filter(id => {
+    shown == id
+      or not now.has(id)
+      or now[id] > was[id]
+      or @model.holds_of(id) != before.model.holds_of(id)
+  })
+
   affected = was.count((id, _) => {
     chain = before.phone.chain(id)
     changed.has(chain.source)
@@ -96,6 +106,27 @@ fn Trial.change_both(edit self, step: Step) {
       @model.processes[process].memory = memory
     }
     :reclaim(wanted, up_to) => @reclaim(wanted, up_to)
+    :hold(pick, duration, asked) => @take_hold(@process(pick) else return, duration, asked)
+    :release(pick) => {
+      hold = picked(@model.holds, pick) else return
+      expect @phone.release(hold.id)
+      @model.holds.retain(other => other.id != hold.id)
+    }
+  }
+}
+
+fn Trial.take_hold(edit self, process: ProcessId, duration: Int, asked: Rank) {
+  earned = own_level(@model.processes[process].visibility)
+  rank = Rank.all[min(min(level(asked), level(:visible)), earned)]
+  if rank == :unneeded {
+    expect @phone.take_hold(process, "job", duration, asked) fails HoldRefused.unneeded
+  } else if duration <= 0 {
+    expect @phone.take_hold(process, "job", duration, asked) fails HoldRefused.duration_not_positive
+  } else {
+    id = @phone.take_hold(process, "job", duration, asked)
+    expect not @hold_ids.has(id)
+    @hold_ids.push(id)
+    @model.holds.push(Hold { id, process, reason: "job", rank, end: duration })
   }
 }
 
@@ -155,6 +186,7 @@ fn Trial.compare(self) {
   expect helpers.all(helper => @phone.placement(helper) != :frozen)
   expect not helpers.any(helper => @phone.next_to_end() == helper)
   expect @binding_ids.all(binding => @phone.is_bound(binding) == @model.bindings.has(binding))
+  expect @hold_ids.filter_map(id => @phone.hold(id)) == @model.holds
   for placement in Placement.all {
     members = @phone.members(placement)
     expect members.sorted()
@@ -167,8 +199,20 @@ fn Trial.compare(self) {
 fn Trial.check_chain(self, process: ProcessId, levels: Map<ProcessId, Int>) {
   chain = @phone.chain(process)
   expect chain.visibility == @model.processes[chain.source].visibility
+  expect chain.hold == @model.explaining_hold(chain.source, levels[chain.source])
 
-  var client = chain.source, carried = own_level(chain.visibility)
+  // A process is its own source whenever it can be.
+  is_enough = own_level(@model.processes[process].visibility) == levels[process]
+    or @model.explaining_hold(process, levels[process]) is not none
+  expect chain.links.is_empty() == is_enough
+
+  var client = chain.source
+  var carried = if chain.hold is some(hold) {
+    level(hold.rank)
+  } else {
+    own_level(chain.visibility)
+  }
+
   expect carried == levels[client]
   for link in chain.links {
     expect @model.bindings[link.binding] == Binding { client, service: link.service, cap: link.cap }
@@ -215,6 +259,26 @@ test "a long run agrees with a full recalculation" (seed: u32) {
   var rng = random.new(seed), trial = Trial {}
   trial.run(List.filled(rng.between(2, 20), Step.start(:hidden)))
   trial.run(List.filled_by(300, _ => random_step(edit rng)))
+}
+
+// An app is often shown just long enough to take a hold. The holds are short, so that ends tie.
+fn random_hold_steps(edit rng: random.Rng) -> List<Step> {
+  pick = u8(rng.below(256))
+  hold = Step.hold(pick, rng.between(0, 6), Rank.all[rng.below(5)])
+  match rng.below(20) {
+    0..=3 => [:show(pick, Visibility.all[rng.between(1, 4)]), hold, :show(pick, :hidden)]
+    4..=5 => [hold]
+    6 => [:release(pick)]
+    else => [random_step(edit rng)]
+  }
+}
+
+test "a long run with holds agrees with a full recalculation" (seed: u32) {
+  set_time_limit(120s)
+  var rng = random.new(seed), trial = Trial {}
+  trial.run(List.filled(rng.between(2, 10), Step.start(:hidden)))
+  for _ in 0..120 { trial.run(random_hold_steps(edit rng)) }
+  while not trial.model.processes.is_empty() { trial.run([:reclaim(255, :focused)]) }
 }
 
 // A focused app caps many services at one rank, which gives ties and cycles of every kind there.

@@ -1,6 +1,6 @@
 // A plain version of the manager, written from the spec. It shares no code with the real one, and
 // recalculates everything each time. Its ranks are the numbers 0 to 4.
-import importance { BindingId, Placement, ProcessId, Rank, Visibility }
+import importance { BindingId, Hold, Placement, ProcessId, Rank, Visibility }
 
 pub data Process { visibility: Visibility, memory: Int, reported: Placement? = none }
 pub data Binding { client: ProcessId, service: ProcessId, cap: Rank }
@@ -8,6 +8,9 @@ pub data Binding { client: ProcessId, service: ProcessId, cap: Rank }
 pub data Model {
   processes: Map<ProcessId, Process> = Map(),
   bindings: Map<BindingId, Binding> = Map(),
+
+  // These are in the order taken.
+  holds: List<Hold> = [],
 }
 
 pub table level(rank: Rank) -> Int {
@@ -33,9 +36,14 @@ pub table placement_at(rank_level: Int) -> Placement {
   else => :normal_queue
 }
 
-// The full recalculation: start from visibility alone, and pass ranks along until nothing changes.
+// The full recalculation: start from the visibilities and holds alone, and pass ranks along until
+// nothing changes.
 pub fn Model.levels(self) -> Map<ProcessId, Int> {
   var levels = Map.of_pairs(@processes.map((id, process) => (id, own_level(process.visibility))))
+  for hold in @holds {
+    levels[hold.process] = max(levels[hold.process], level(hold.rank))
+  }
+
   loop {
     var changed = false
     for _, binding in @bindings {
@@ -50,9 +58,24 @@ pub fn Model.levels(self) -> Map<ProcessId, Int> {
   }
 }
 
-// The hidden processes that an app which isn't hidden reaches through bindings with no cap.
+pub fn Model.holds_of(self, process: ProcessId) -> List<Hold> {
+  @holds.filter(hold => hold.process == process)
+}
+
+pub fn Model.is_app(self, process: ProcessId) -> Bool {
+  @processes[process].visibility != :hidden or not @holds_of(process).is_empty()
+}
+
+// The hold that explains a process's rank, if its visibility isn't enough for that and one is.
+pub fn Model.explaining_hold(self, process: ProcessId, rank_level: Int) -> Hold? {
+  if own_level(@processes[process].visibility) >= rank_level { return none }
+  enough = @holds_of(process).filter(hold => level(hold.rank) >= rank_level)
+  enough.first_where(hold => enough.all(other => other.end <= hold.end))
+}
+
+// The processes that aren't apps, but that an app reaches through bindings with no cap.
 pub fn Model.helpers(self) -> List<ProcessId> {
-  var reached = @processes.keys().filter(id => @processes[id].visibility != :hidden), done = 0
+  var reached = @processes.keys().filter(id => @is_app(id)), done = 0
   app_count = reached.size
   while done < reached.size {
     for _, binding in @bindings {
@@ -69,5 +92,6 @@ pub fn Model.helpers(self) -> List<ProcessId> {
 
 pub fn Model.remove(edit self, process: ProcessId) -> ignorable Bool {
   @bindings.retain((_, binding) => binding.client != process and binding.service != process)
+  @holds.retain(hold => hold.process != process)
   @processes.swap_remove(process) is not none
 }

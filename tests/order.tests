@@ -1,6 +1,6 @@
 // A plain version of the order of ending among equals, as NOTES.md gives it.
 import importance { Chain, Manager, ProcessId }
-import ./model { Model, level, own_level }
+import ./model { Model, level }
 
 // In the order that they go. A process that waits only goes if a cycle leaves no other.
 type Wait = not_waiting | waiting_app | waiting_at_cap | waiting_helper
@@ -33,9 +33,9 @@ fn place(spell: Spell) -> (Int, Int, Int) {
 }
 
 fn wait_of(process: ProcessId, chain: Chain, model: Model, levels: Map<ProcessId, Int>) -> Wait {
-  along = [own_level(chain.visibility)] + chain.links.map(link => level(link.rank))
+  along = [levels[chain.source]] + chain.links.map(link => level(link.rank))
   follows_an_equal = along.size > 1 and along[along.size - 2] == levels[process]
-  if model.processes[process].visibility != :hidden {
+  if model.is_app(process) {
     return if follows_an_equal { :waiting_app } else { :not_waiting }
   }
 
