@@ -38,6 +38,10 @@ pub HoldId is Shown {
   fn text(self) -> Text { "hold {@serial}" }
 }
 
+// Times and durations are in milliseconds, and the clock can't go past this. A hold that would end
+// later ends at this time.
+pub const last_time: Int = Int.max_value()
+
 // The process has been stopped or ended. A call that fails with this changes nothing.
 pub data NoSuchProcess { process: ProcessId }
 
@@ -50,6 +54,15 @@ pub type HoldRefused =
   // The process is hidden, or the rank that was asked for is :unneeded.
   | unneeded
   | duration_not_positive
+  // The clock is at `last_time`, so no hold could last.
+  | no_time_left
+
+// The clock can't go back. A call that fails with this changes nothing.
+pub data EarlierTime { time: Int, now: Int }
+
+pub EarlierTime is Shown {
+  fn text(self) -> Text { "the clock can't go back from {@now} to {@time}" }
+}
 
 // Until its end, a hold counts like a visibility that earns its rank.
 pub data Hold { id: HoldId, process: ProcessId, reason: Text, rank: Rank, end: Int }
@@ -81,6 +94,9 @@ pub type Manager {
   holds: Holds = Holds(),
   graph: Graph = Graph(),
   schedule: Schedule = Schedule(),
+
+  // The time in milliseconds. Only `advance_to` moves it.
+  pub readonly now: Int = 0,
 
   // How many times a process's rank has been recomputed so far, as a measure of the work done.
   pub readonly recomputed: Int = 0,
@@ -240,8 +256,9 @@ pub fn Manager.take_hold(
   granted = ranks.held_rank(rank, earned)
   if granted == :unneeded { fail HoldRefused.unneeded }
   if duration <= 0 { fail HoldRefused.duration_not_positive }
+  end = end_after(@now, duration) else fail HoldRefused.no_time_left
 
-  serial = @holds.add(Terms { process: slot, reason, rank: granted, end: duration })
+  serial = @holds.add(Terms { process: slot, reason, rank: granted, end })
   @graph.set_own_rank(slot, @holds.own_rank(slot, earned))
   @recomputed += @graph.touched.size
   @schedule.follow(@graph)
@@ -257,6 +274,26 @@ pub fn Manager.release(edit self, id: HoldId) -> ignorable Bool {
   @schedule.follow(@graph)
   true
 }
+
+// Moves the clock, and returns the holds that ran out, by their end and then in the order taken.
+pub fn Manager.advance_to(edit self, time: Int) -> List<Hold> fails EarlierTime {
+  if time < @now { fail EarlierTime { time, now: @now } }
+
+  // They go one at a time, so that a long move leaves just what many short ones would.
+  var expired = List<Hold>()
+  while @holds.first_to_end() is some(serial) {
+    hold = @hold_at(serial)
+    if hold.end > time { break }
+    @release(hold.id)
+    expired.push(hold)
+  }
+
+  @now = time
+  expired
+}
+
+// Returns when the next hold ends, or none if there are no holds.
+pub fn Manager.next_hold_end(self) -> Int? { @hold_at(try @holds.first_to_end()).end }
 
 // Returns none if the hold is gone.
 pub fn Manager.hold(self, id: HoldId) -> Hold? {
@@ -448,6 +485,12 @@ pub fn Manager.explain(self, process: ProcessId) -> Text fails NoSuchProcess {
   }
 
   text
+}
+
+// Returns the end of a hold that's taken now, or none if it wouldn't last at all.
+fn end_after(now: Int, duration: Int) -> Int? {
+  lasts = min(duration, last_time - now)
+  if lasts > 0 { now + lasts } else { none }
 }
 
 // Returns a process's strongest hold, if that outranks what its visibility earns.

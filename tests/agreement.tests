@@ -1,7 +1,7 @@
 // Takes the same steps in the manager and in the plain model, and compares them after each.
 import importance {
-  BindingId, Change, Hold, HoldId, HoldRefused, Manager, NoSuchProcess, Placement, ProcessId, Rank,
-  Visibility,
+  BindingId, Change, EarlierTime, Hold, HoldId, HoldRefused, Manager, NoSuchProcess, Placement,
+  ProcessId, Rank, Visibility,
 }
 import random
 import ./model { Binding, Model, Process, level, own_level, placement_at }
@@ -19,6 +19,7 @@ type Step =
   | reclaim(u8, Rank)
   | hold(u8, Int, Rank)
   | release(u8)
+  | advance_by(Int)
 
 type Trial {
   phone: Manager = Manager(),
@@ -42,8 +43,10 @@ fn Trial.apply(edit self, step: Step) {
   @change_both(step)
   @order.observe(@phone, @model)
 
-  // A reclaim is many changes, and a process's chain may move between them.
-  if step is not :reclaim(_, _) { @check_work(step, before) }
+  // A reclaim is many changes, as is a move that ends several holds, and a process's chain may move
+  // between them.
+  ends_several = step is :advance_by(_) and before.model.holds.size - @model.holds.size > 1
+  if step is not :reclaim(_, _) and not ends_several { @check_work(step, before) }
 }
 
 // The work that the manager reports covers each rank that moved, and at most six recomputations of
@@ -112,7 +115,28 @@ fn Trial.change_both(edit self, step: Step) {
       expect @phone.release(hold.id)
       @model.holds.retain(other => other.id != hold.id)
     }
+    :advance_by(duration) => @advance_to(@model.end_after(duration))
   }
+}
+
+// A copy of the manager releases the holds one at a time, to show what the order was in between.
+fn Trial.advance_to(edit self, time: Int) {
+  if time < @model.now {
+    expect @phone.advance_to(time) fails EarlierTime { .. }
+    return
+  }
+
+  var replay = copy @phone
+  due = @model.holds.filter(hold => hold.end <= time).sorted_by(hold => hold.end)
+  expect @phone.advance_to(time) == due
+  for hold in due {
+    replay.release(hold.id)
+    @model.holds.retain(other => other.id != hold.id)
+    @order.observe(replay, @model)
+  }
+
+  expect @phone.recomputed == replay.recomputed
+  @model.now = time
 }
 
 fn Trial.take_hold(edit self, process: ProcessId, duration: Int, asked: Rank) {
@@ -122,11 +146,13 @@ fn Trial.take_hold(edit self, process: ProcessId, duration: Int, asked: Rank) {
     expect @phone.take_hold(process, "job", duration, asked) fails HoldRefused.unneeded
   } else if duration <= 0 {
     expect @phone.take_hold(process, "job", duration, asked) fails HoldRefused.duration_not_positive
+  } else if @model.now == Int.max_value() {
+    expect @phone.take_hold(process, "job", duration, asked) fails HoldRefused.no_time_left
   } else {
     id = @phone.take_hold(process, "job", duration, asked)
     expect not @hold_ids.has(id)
     @hold_ids.push(id)
-    @model.holds.push(Hold { id, process, reason: "job", rank, end: duration })
+    @model.holds.push(Hold { id, process, reason: "job", rank, end: @model.end_after(duration) })
   }
 }
 
@@ -187,6 +213,8 @@ fn Trial.compare(self) {
   expect not helpers.any(helper => @phone.next_to_end() == helper)
   expect @binding_ids.all(binding => @phone.is_bound(binding) == @model.bindings.has(binding))
   expect @hold_ids.filter_map(id => @phone.hold(id)) == @model.holds
+  expect @phone.now == @model.now
+  expect @phone.next_hold_end() == @model.holds.map(hold => hold.end).min()
   for placement in Placement.all {
     members = @phone.members(placement)
     expect members.sorted()
@@ -269,6 +297,7 @@ fn random_hold_steps(edit rng: random.Rng) -> List<Step> {
     0..=3 => [:show(pick, Visibility.all[rng.between(1, 4)]), hold, :show(pick, :hidden)]
     4..=5 => [hold]
     6 => [:release(pick)]
+    7..=8 => [:advance_by(rng.between(-1, 4))]
     else => [random_step(edit rng)]
   }
 }

@@ -11,6 +11,7 @@ pub data Model {
 
   // These are in the order taken.
   holds: List<Hold> = [],
+  now: Int = 0,
 }
 
 pub table level(rank: Rank) -> Int {
@@ -60,6 +61,11 @@ pub fn Model.levels(self) -> Map<ProcessId, Int> {
 
 pub fn Model.holds_of(self, process: ProcessId) -> List<Hold> {
   @holds.filter(hold => hold.process == process)
+}
+
+// The end of a hold that's taken now.
+pub fn Model.end_after(self, duration: Int) -> Int {
+  @now.checked_add(duration) else Int.max_value()
 }
 
 pub fn Model.is_app(self, process: ProcessId) -> Bool {
