@@ -77,8 +77,15 @@ pub data Link { binding: BindingId, service: ProcessId, cap: Rank, rank: Rank }
 // A process that the host should move, freeze or thaw. `before` is none if it's new.
 pub data Change { process: ProcessId, before: Placement?, after: Placement }
 
-// A process that the host should end, and the rank that it had when its turn came.
-pub data Ended { process: ProcessId, name: Text, rank: Rank, memory: Size }
+// A process that the host should end, and the rank that it had when its turn came. The holds that
+// it lost are in the order taken.
+pub data Ended {
+  process: ProcessId,
+  name: Text,
+  rank: Rank,
+  memory: Size,
+  cut_short: List<Hold> = [],
+}
 
 // `ended` is in order. `shortfall` is the memory that was wanted and couldn't be freed.
 pub data Reclaimed { ended: List<Ended>, shortfall: Size }
@@ -438,7 +445,8 @@ pub fn Manager.reclaim(edit self, wanted: Size, up_to: Rank = :perceptible) -> R
     if rank.outranks(up_to) { break }
 
     Process { name, memory, .. } = @processes[slot]
-    ended.push(Ended { process, name, rank, memory })
+    cut_short = @holds.all_of(slot).map(serial => @hold_at(serial))
+    ended.push(Ended { process, name, rank, memory, cut_short })
     freed += memory
     @stop(process)
   }

@@ -167,6 +167,7 @@ fn Trial.reclaim(edit self, wanted: Size, up_to: Rank) {
     process = @model.processes[ended.process]
     expect levels[ended.process] == levels.values().min()
     expect levels[ended.process] == level(ended.rank) and ended.memory == process.memory
+    expect ended.cut_short == @model.holds_of(ended.process)
     expect freed < wanted and level(ended.rank) <= level(up_to)
 
     // A focused app's helper is never the one to go, and nor is any that a living app depends on.
