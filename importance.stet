@@ -64,6 +64,9 @@ pub EarlierTime is Shown {
   fn text(self) -> Text { "the clock can't go back from {@now} to {@time}" }
 }
 
+// A call that fails with this changes nothing.
+pub data NegativeGrace { period: Int }
+
 // Until its end, a hold counts like a visibility that earns its rank.
 pub data Hold { id: HoldId, process: ProcessId, reason: Text, rank: Rank, end: Int }
 
@@ -90,7 +93,8 @@ pub data Ended {
 // `ended` is in order. `shortfall` is the memory that was wanted and couldn't be freed.
 pub data Reclaimed { ended: List<Ended>, shortfall: Size }
 
-type Process { name: Text, memory: Size, visibility: Visibility }
+// `grace` is the hold that a hidden process got when it was hidden, which may have gone since.
+type Process { name: Text, memory: Size, visibility: Visibility, grace: HoldId? = none }
 
 // The processes of one device, their holds, and the bindings between them. Every call leaves all
 // the ranks up to date.
@@ -104,6 +108,7 @@ pub type Manager {
 
   // The time in milliseconds. Only `advance_to` moves it.
   pub readonly now: Int = 0,
+  pub readonly grace_period: Int = 0,
 
   // How many times a process's rank has been recomputed so far, as a measure of the work done.
   pub readonly recomputed: Int = 0,
@@ -185,6 +190,8 @@ pub fn Manager.stop(edit self, process: ProcessId) -> ignorable Bool {
   true
 }
 
+// A process that becomes hidden gets a :background hold for any grace period, and loses it if it's
+// given another visibility.
 pub fn Manager.set_visibility(edit self, process: ProcessId, visibility: Visibility)
     fails NoSuchProcess {
   claim fails == not (old self).has(process)
@@ -192,10 +199,24 @@ pub fn Manager.set_visibility(edit self, process: ProcessId, visibility: Visibil
   claim @keeps_processes(old self, but: process) and @keeps_bindings(old self, but: none)
 
   slot = @slot_of(process)
-  @processes[slot].visibility = visibility
+  edit details = @processes[slot]
+  if visibility != :hidden {
+    if details.grace.take() is some(grace) { @holds.remove(grace.serial) }
+  } else if details.visibility != :hidden and end_after(@now, @grace_period) is some(end) {
+    serial = @holds.add(Terms { process: slot, reason: "grace", rank: :background, end })
+    details.grace = HoldId { serial }
+  }
+
+  details.visibility = visibility
   @graph.set_own_rank(slot, @holds.own_rank(slot, visibility.rank))
   @recomputed += @graph.touched.size
   @schedule.follow(@graph)
+}
+
+// Sets how many milliseconds a process that's hidden from now on has to save its state. 0 is none.
+pub fn Manager.set_grace_period(edit self, period: Int) fails NegativeGrace {
+  if period < 0 { fail NegativeGrace { period } }
+  @grace_period = period
 }
 
 pub fn Manager.set_memory(edit self, process: ProcessId, memory: Size) fails NoSuchProcess {

@@ -20,6 +20,7 @@ type Step =
   | hold(u8, Int, Rank)
   | release(u8)
   | advance_by(Int)
+  | set_grace_period(Size)
 
 type Trial {
   phone: Manager = Manager(),
@@ -84,11 +85,7 @@ fn Trial.change_both(edit self, step: Step) {
       expect @phone.stop(process)
       @model.remove(process)
     }
-    :show(pick, visibility) => {
-      process = @process(pick) else return
-      @phone.set_visibility(process, visibility)
-      @model.processes[process].visibility = visibility
-    }
+    :show(pick, visibility) => @show(@process(pick) else return, visibility)
     :bind(from, to, cap) => {
       client = @process(from) else return
       service = @process(to) else return
@@ -116,6 +113,28 @@ fn Trial.change_both(edit self, step: Step) {
       @model.holds.retain(other => other.id != hold.id)
     }
     :advance_by(duration) => @advance_to(@model.end_after(duration))
+    :set_grace_period(period) => {
+      @phone.set_grace_period(period)
+      @model.grace_period = period
+    }
+  }
+}
+
+fn Trial.show(edit self, process: ProcessId, visibility: Visibility) {
+  was = replace(edit @model.processes[process].visibility, visibility)
+  @phone.set_visibility(process, visibility)
+  end = @model.end_after(@model.grace_period)
+  if visibility != :hidden {
+    graces = @model.graces
+    @model.holds.retain(hold => hold.process != process or not graces.has(hold.id))
+  } else if was != :hidden and end > @model.now {
+    // The host learns a grace hold's id from a report, so a copy of the manager runs it out.
+    var later = copy @phone
+    fresh = later.advance_to(end).map(hold => hold.id).filter(id => not @hold_ids.has(id))
+    expect fresh.size == 1
+    @hold_ids.push(fresh[0])
+    @model.graces.push(fresh[0])
+    @model.holds.push(Hold { id: fresh[0], process, reason: "grace", rank: :background, end })
   }
 }
 
@@ -139,20 +158,26 @@ fn Trial.advance_to(edit self, time: Int) {
   @model.now = time
 }
 
+// The host's holds have the same reason as grace, which mustn't make them count as it.
 fn Trial.take_hold(edit self, process: ProcessId, duration: Int, asked: Rank) {
   earned = own_level(@model.processes[process].visibility)
   rank = Rank.all[min(min(level(asked), level(:visible)), earned)]
   if rank == :unneeded {
-    expect @phone.take_hold(process, "job", duration, asked) fails HoldRefused.unneeded
+    expect @phone.take_hold(process, "grace", duration, asked) fails HoldRefused.unneeded
   } else if duration <= 0 {
-    expect @phone.take_hold(process, "job", duration, asked) fails HoldRefused.duration_not_positive
+    expect @phone.take_hold(
+      process,
+      "grace",
+      duration,
+      asked,
+    ) fails HoldRefused.duration_not_positive
   } else if @model.now == Int.max_value() {
-    expect @phone.take_hold(process, "job", duration, asked) fails HoldRefused.no_time_left
+    expect @phone.take_hold(process, "grace", duration, asked) fails HoldRefused.no_time_left
   } else {
-    id = @phone.take_hold(process, "job", duration, asked)
+    id = @phone.take_hold(process, "grace", duration, asked)
     expect not @hold_ids.has(id)
     @hold_ids.push(id)
-    @model.holds.push(Hold { id, process, reason: "job", rank, end: @model.end_after(duration) })
+    @model.holds.push(Hold { id, process, reason: "grace", rank, end: @model.end_after(duration) })
   }
 }
 
@@ -299,6 +324,7 @@ fn random_hold_steps(edit rng: random.Rng) -> List<Step> {
     4..=5 => [hold]
     6 => [:release(pick)]
     7..=8 => [:advance_by(rng.between(-1, 4))]
+    9 => [:set_grace_period(max(rng.between(-2, 6), 0))]
     else => [random_step(edit rng)]
   }
 }

@@ -1,6 +1,6 @@
 // A plain version of the manager, written from the spec. It shares no code with the real one, and
 // recalculates everything each time. Its ranks are the numbers 0 to 4.
-import importance { BindingId, Hold, Placement, ProcessId, Rank, Visibility }
+import importance { BindingId, Hold, HoldId, Placement, ProcessId, Rank, Visibility }
 
 pub data Process { visibility: Visibility, memory: Int, reported: Placement? = none }
 pub data Binding { client: ProcessId, service: ProcessId, cap: Rank }
@@ -12,6 +12,10 @@ pub data Model {
   // These are in the order taken.
   holds: List<Hold> = [],
   now: Int = 0,
+  grace_period: Int = 0,
+
+  // Every hold that was given as grace.
+  graces: List<HoldId> = [],
 }
 
 pub table level(rank: Rank) -> Int {

@@ -1,0 +1,74 @@
+import importance { Manager, NegativeGrace, last_time }
+
+test "an app that's hidden has one grace period to save its state" {
+  var phone = Manager()
+  phone.set_grace_period(5000)
+  notes = phone.start("notes", :focused)
+  spell = phone.start("spell")
+  phone.bind(notes, spell)
+  expect phone.next_hold_end() is none and phone.advance_to(1000) == []
+
+  phone.set_visibility(notes, :hidden)
+  expect phone.members(:low_queue) == [notes, spell]
+  expect phone.explain(spell) == "notes (held for grace until 6000) -> spell"
+  expect phone.advance_to(2000) == []
+
+  phone.set_visibility(notes, :hidden)
+  expect phone.next_hold_end() == 6000 and phone.advance_to(3000) == []
+
+  phone.set_visibility(notes, :focused)
+  expect phone.next_hold_end() is none and phone.advance_to(4000) == []
+
+  phone.set_visibility(notes, :hidden)
+  phone.set_grace_period(0)
+  expect phone.advance_to(8999) == [] and phone.advance_to(9000).size == 1
+  expect phone.members(:frozen) == [notes, spell]
+}
+
+test "showing an app removes its grace, and not the host's hold of the same name" {
+  var phone = Manager()
+  phone.set_grace_period(50)
+  notes = phone.start("notes", :focused)
+  own = phone.take_hold(notes, "grace", 50, :background)
+  phone.set_visibility(notes, :hidden)
+  phone.set_visibility(notes, each(:working, :perceptible, :visible, :focused))
+  expect phone.advance_to(50).map(hold => hold.id) == [own]
+}
+
+test "grace that was released doesn't come back" {
+  var phone = Manager()
+  phone.set_grace_period(50)
+  notes = phone.start("notes", :focused)
+  phone.set_visibility(notes, :hidden)
+  grace = phone.chain(notes).hold else panic("the grace should be its chain")
+  expect phone.release(grace.id)
+
+  phone.set_visibility(notes, :hidden)
+  expect phone.placement(notes) == :frozen and phone.next_hold_end() is none
+}
+
+test "a working app that's hidden keeps its place in the order of ending" {
+  var phone = Manager()
+  phone.set_grace_period(50)
+  backup = phone.start("backup", :working, memory: 1)
+  _ = phone.start("update", :working, memory: 1)
+  phone.set_visibility(backup, :hidden)
+  ended = phone.reclaim(1).ended[0]
+  expect ended.process == backup and ended.cut_short.map(hold => hold.reason) == ["grace"]
+}
+
+test "a huge grace period ends at the clock's last time, and a negative one is refused" {
+  var phone = Manager()
+  phone.set_grace_period(Int.max_value())
+  expect phone.set_grace_period(-1) fails NegativeGrace { period: -1 }
+
+  notes = phone.start("notes", :focused)
+  expect phone.advance_to(1000) == []
+
+  phone.set_visibility(notes, :hidden)
+  expect phone.advance_to(last_time).map(hold => hold.end) == [last_time]
+
+  phone.set_visibility(notes, :focused)
+  phone.set_visibility(notes, :hidden)
+  expect phone.placement(notes) == :frozen
+}
