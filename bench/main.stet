@@ -6,7 +6,7 @@ import random
 const default_size = 1000
 const repeats = 100_000
 
-fn timed(title: Str, count: Int, work: fn() fails importance.NoSuchProcess) {
+fn timed<E>(title: Str, count: Int, work: fn() fails E) fails E {
   start = Clock.monotonic()
   work()
   nanoseconds = (Clock.monotonic() - start).micros() * 1000 / count
@@ -98,6 +98,28 @@ fn popular_service(size: Size) {
   )
 }
 
+fn held_apps(size: Size) {
+  var phone = Manager()
+  apps = start_many(edit phone, size, :visible)
+  timed(
+    "one hold each: take it and hide",
+    size,
+    () => for at, app in apps {
+      phone.take_hold(app, "job", at + 1)
+      phone.set_visibility(app, :hidden)
+    },
+  )
+
+  timed(
+    "one hold each: run one out",
+    size,
+    () => for time in 1..=size {
+      expired = phone.advance_to(time)
+      if expired.size != 1 { panic("a hold didn't run out at its end") }
+    },
+  )
+}
+
 fn main() -> u8 {
   argument = match Env.args() {
     [] => some(default_size)
@@ -109,6 +131,7 @@ fn main() -> u8 {
     random_graph(size)
     one_cycle(size)
     popular_service(size)
+    held_apps(size)
     return 0
   }
 

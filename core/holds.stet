@@ -50,6 +50,7 @@ pub fn Holds.first_to_end(self) -> Int? { @by_end.first()?.key.1 }
 
 // Of a process's holds with the highest rank, returns the one that ends last, then the first taken.
 pub fn Holds.strongest_of(self, process: u32) -> Int? {
+  if @by_process.is_empty() { return none }  // A host that takes no holds shouldn't pay for them.
   var walk = @by_process.iter().at_least(before_keys_of(process))
   (holder, _, _, serial) = (try walk.next()).key
   if holder == process { serial } else { none }
