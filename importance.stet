@@ -117,6 +117,41 @@ pub type Manager {
   claim every slot: u32 { @process_slots.is_used(slot) == @graph.has(slot) }
   claim every slot: u32 { @binding_slots.is_used(slot) == @graph.bindings.has(slot) }
   claim every slot: u32 { not @process_slots.is_used(slot) or slot < @processes.size }
+  claim @now >= 0 and @grace_period >= 0
+  // The graph knows what each process's visibility and holds give it.
+  claim every slot: u32 {
+    if @graph.own_rank(slot) is some(own_rank) {
+      @processes.get(slot) is some(details)
+        and @holds.gives(slot, details.visibility.rank, own_rank)
+    }
+  }
+  // No hold outlives its end or its process, or is above :visible.
+  claim every serial: Int {
+    if @holds.get(serial) is some(terms) {
+      @now < terms.end
+        and @process_slots.is_used(terms.process)
+        and terms.rank != :unneeded
+        and terms.rank != :focused
+    }
+  }
+  // Only a hidden process has grace, and it's never another's hold.
+  claim every slot: u32 {
+    if @process_slots.is_used(slot)
+        and @processes.get(slot) is some(details)
+        and details.grace is some(grace) {
+      details.visibility == :hidden
+        and grace.serial <= @holds.issued
+        and (@holds.get(grace.serial) is none or @holds.is_of(grace.serial, slot))
+    }
+  }
+  // No call renews or raises a hold, or gives one to a process that was hidden.
+  claim every pub method { @gains_only_earned_holds(old self) }
+  claim every pub method except [take_hold, release, advance_to, set_visibility] {
+    @keeps_holds_of_the_living(old self)
+  }
+  claim every pub method except [set_visibility] { @keeps_graces(old self, but: none) }
+  claim every pub method except [advance_to] { @now == old @now }
+  claim every pub method except [set_grace_period] { @grace_period == old @grace_period }
   // A name never changes, and only `set_memory` changes a size.
   claim every pub method except [set_memory] { @keeps_details(old self, but: none) }
   // An id that's gone never comes back.
@@ -131,6 +166,9 @@ pub type Manager {
 pub fn Manager.new() -> Manager {
   claim every process: ProcessId { not result.has(process) }
   claim every binding: BindingId { not result.is_bound(binding) }
+  claim result.now == 0
+    and result.grace_period == 0
+    and every id: HoldId { result.in_force(id) is none }
 
   Manager {}
 }
@@ -197,6 +235,23 @@ pub fn Manager.set_visibility(edit self, process: ProcessId, visibility: Visibil
   claim fails == not (old self).has(process)
   claim if succeeds { @visibility(process) == visibility } else { identical(self, old self) }
   claim @keeps_processes(old self, but: process) and @keeps_bindings(old self, but: none)
+  claim @keeps_graces(old self, but: process)
+
+  // Grace starts when a process becomes hidden, and goes when it's shown. No other hold changes.
+  spec had = (old self).grace(process)
+  spec was_shown = (old self).visibility(process) != :hidden
+  claim if succeeds {
+    if visibility != :hidden {
+      @grace(process) is none
+        and @keeps_holds(old self, but: had)
+        and if had is some(id) { @in_force(id) is none }
+    } else if was_shown and @grace_period > 0 and @now < last_time {
+      @grace(process) is some(id)
+        and @gained_hold(old self, id, process, "grace", Int(Rank.background), @grace_period)
+    } else {
+      @grace(process) == had and @keeps_holds(old self, but: none)
+    }
+  }
 
   slot = @slot_of(process)
   edit details = @processes[slot]
@@ -215,6 +270,12 @@ pub fn Manager.set_visibility(edit self, process: ProcessId, visibility: Visibil
 
 // Sets how many milliseconds a process that's hidden from now on has to save its state. 0 is none.
 pub fn Manager.set_grace_period(edit self, period: Int) fails NegativeGrace {
+  claim fails == (period < 0)
+  claim identical(self, Manager {
+    ..old self,
+    grace_period: if succeeds { period } else { old @grace_period },
+  })
+
   if period < 0 { fail NegativeGrace { period } }
   @grace_period = period
 }
@@ -279,6 +340,24 @@ pub fn Manager.take_hold(
   duration: Int,
   rank: Rank = :visible,
 ) -> ignorable HoldId fails NoSuchProcess | HoldRefused {
+  spec earned_level = if (old self).visibility(process) is some(own) { Int(own.rank) } else { 0 }
+  spec level = min(min(Int(rank), Int(Rank.visible)), earned_level)
+
+  claim if not (old self).has(process) {
+    fails NoSuchProcess
+  } else if level == 0 {
+    fails HoldRefused.unneeded
+  } else if duration <= 0 {
+    fails HoldRefused.duration_not_positive
+  } else if @now == last_time {
+    fails HoldRefused.no_time_left
+  } else {
+    succeeds and @gained_hold(old self, result, process, old reason, level, duration)
+  }
+
+  claim if fails { identical(self, old self) }
+  claim @keeps_processes(old self, but: none) and @keeps_bindings(old self, but: none)
+
   slot = @slot_of(process)
   earned = @processes[slot].visibility.rank
   granted = ranks.held_rank(rank, earned)
@@ -295,6 +374,10 @@ pub fn Manager.take_hold(
 
 // Removes a hold before its end. Returns false if it was already gone.
 pub fn Manager.release(edit self, id: HoldId) -> ignorable Bool {
+  claim result == ((old self).in_force(id) is not none) and @in_force(id) is none
+  claim @keeps_holds(old self, but: id)
+  claim @keeps_processes(old self, but: none) and @keeps_bindings(old self, but: none)
+
   terms = @holds.remove(id.serial) else return false
   slot = terms.process
   @graph.set_own_rank(slot, @holds.own_rank(slot, @processes[slot].visibility.rank))
@@ -305,11 +388,35 @@ pub fn Manager.release(edit self, id: HoldId) -> ignorable Bool {
 
 // Moves the clock, and returns the holds that ran out, by their end and then in the order taken.
 pub fn Manager.advance_to(edit self, time: Int) -> List<Hold> fails EarlierTime {
+  claim fails == (time < old @now)
+  claim if succeeds {
+    @now == time and @ran_out(old self, result, time)
+  } else {
+    identical(self, old self)
+  }
+
+  claim if succeeds {
+    every at in 1..result.size { result[at - 1].runs_out_before(result[at]) }
+  }
+
+  claim @keeps_processes(old self, but: none) and @keeps_bindings(old self, but: none)
+
   if time < @now { fail EarlierTime { time, now: @now } }
 
   // They go one at a time, so that a long move leaves just what many short ones would.
   var expired = List<Hold>()
   while @holds.first_to_end() is some(serial) {
+    invariant every each in expired { (old self).in_force(each.id) == each and each.end <= time }
+    invariant every id: HoldId {
+      was = (old self).in_force(id)
+      @in_force(id) == was or (@in_force(id) is none and was is some(each) and expired.has(each))
+    }
+
+    invariant every at in 1..expired.size { expired[at - 1].runs_out_before(expired[at]) }
+    invariant every id: HoldId {
+      if @in_force(id) is some(left) and expired.last() is some(last) { last.runs_out_before(left) }
+    }
+
     hold = @hold_at(serial)
     if hold.end > time { break }
     @release(hold.id)
@@ -321,10 +428,22 @@ pub fn Manager.advance_to(edit self, time: Int) -> List<Hold> fails EarlierTime 
 }
 
 // Returns when the next hold ends, or none if there are no holds.
-pub fn Manager.next_hold_end(self) -> Int? { @hold_at(try @holds.first_to_end()).end }
+pub fn Manager.next_hold_end(self) -> Int? {
+  claim if result is some(end) {
+    any id: HoldId { @in_force(id)?.end == end }
+  }
+
+  claim every id: HoldId {
+    if @in_force(id) is some(hold) { result is some(end) and @now < end <= hold.end }
+  }
+
+  @hold_at(try @holds.first_to_end()).end
+}
 
 // Returns none if the hold is gone.
 pub fn Manager.hold(self, id: HoldId) -> Hold? {
+  claim result == @in_force(id)
+
   Terms { process, reason, rank, end } = try @holds.get(id.serial)
   Hold { id, process: @id_at(process), reason, rank, end }
 }
@@ -438,6 +557,9 @@ pub fn Manager.reclaim(edit self, wanted: Size, up_to: Rank = :perceptible) -> R
     (old self).is_named(each.process, each.name) and (old self).memory(each.process) == each.memory
   }
 
+  // The host hears of every hold that's cut short.
+  claim every each in result.ended { (old self).has_holds(each.process, each.cut_short) }
+
   // Nothing is ended once enough is free.
   claim if result.ended.last() is some(last) {
     result.ended.sum(each => each.memory) - last.memory < wanted
@@ -466,8 +588,7 @@ pub fn Manager.reclaim(edit self, wanted: Size, up_to: Rank = :perceptible) -> R
     if rank.outranks(up_to) { break }
 
     Process { name, memory, .. } = @processes[slot]
-    cut_short = @holds.all_of(slot).map(serial => @hold_at(serial))
-    ended.push(Ended { process, name, rank, memory, cut_short })
+    ended.push(Ended { process, name, rank, memory, cut_short: @holds_of(process) })
     freed += memory
     @stop(process)
   }
@@ -479,12 +600,20 @@ pub fn Manager.reclaim(edit self, wanted: Size, up_to: Rank = :perceptible) -> R
 pub fn Manager.chain(self, process: ProcessId) -> Chain fails NoSuchProcess {
   claim fails == not @has(process)
   claim if succeeds { @is_real_chain(result, process) }
+  claim if succeeds and @earns_alone(process, @level(process)) { result.links.is_empty() }
   claim terminates
 
   var slot = @slot_of(process), links = List<Link>()
   while @graph.standing(slot).support is some(support) {
     // Each support leads to a stronger process, so the walk can't go round a cycle.
     decreases weakness(self, @holder(slot))
+    invariant @process_slots.is_used(slot)
+      and (links.first()?.service else @holder(slot)) == process
+    invariant every at, link in links {
+      @is_real_link(if at == links.size - 1 { @holder(slot) } else { links[at + 1].service }, link)
+    }
+
+    invariant links.is_empty() or @graph.standing(process.handle.slot).support is not none
 
     edge = @graph.bindings.edges[support]
     binding = BindingId { handle: @binding_slots.handle_at(support) }
@@ -526,6 +655,12 @@ fn end_after(now: Int, duration: Int) -> Int? {
 fn Manager.hold_above(self, slot: u32, earned: Rank) -> Hold? {
   hold = @hold_at(try @holds.strongest_of(slot))
   if hold.rank.outranks(earned) { hold } else { none }
+}
+
+fn Manager.holds_of(self, process: ProcessId) -> List<Hold> {
+  claim if @has(process) { @has_holds(process, result) }
+
+  @holds.all_of(process.handle.slot).map(serial => @hold_at(serial))
 }
 
 fn Manager.hold_at(self, serial: Int) -> Hold {

@@ -1,6 +1,6 @@
 // Laws that span several calls or modules. The package's users can't import this file.
 import ./core/slots { Handle, Slots }
-import ./importance { BindingId, Manager, ProcessId, Rank }
+import ./importance { BindingId, HoldId, Manager, Placement, ProcessId, Rank }
 
 pub type SlotChange = acquire | release(Handle)
 
@@ -20,13 +20,19 @@ pub fn release_then_change(edit pool: Slots, handle: Handle, changes: [SlotChang
 }
 
 // Each id that's in use has been issued. So once it's gone, Manager's claims keep it gone.
-pub proof fn ids_in_use_were_issued(phone: Manager, process: ProcessId, binding: BindingId) {
+pub proof fn ids_in_use_were_issued(
+  phone: Manager,
+  process: ProcessId,
+  binding: BindingId,
+  hold: HoldId,
+) {
   claim if phone.has(process) { phone.has_issued(process) }
   claim if phone.is_bound(binding) { phone.has_issued_binding(binding) }
+  claim if phone.in_force(hold) is not none { phone.has_issued_hold(hold) }
 }
 
 // However a group of processes bind each other, none ranks higher than their own visibilities and
-// their outside clients allow. So a cycle falls as soon as its outside client leaves.
+// holds and their outside clients allow. So a cycle falls as soon as its outside client leaves.
 pub proof fn no_group_lifts_itself(
   phone: Manager,
   group: [ProcessId],
@@ -44,7 +50,8 @@ pub proof fn no_group_lifts_itself(
   }
 }
 
-// Hidden processes whose outside clients have all left or been frozen are frozen too.
+// Hidden processes with no holds are frozen once their outside clients have all left or been
+// frozen.
 pub proof fn abandoned_group_freezes(phone: Manager, group: [ProcessId], member: ProcessId) {
   require is_limited(phone, group, :unneeded), group.has(member)
 
@@ -53,10 +60,11 @@ pub proof fn abandoned_group_freezes(phone: Manager, group: [ProcessId], member:
   no_group_lifts_itself(phone, group, :unneeded, member)
 }
 
-// No member's visibility earns more than the limit, and no binding from outside passes more.
+// No member's visibility or hold gives more than the limit, and no binding from outside passes
+// more.
 spec fn is_limited(phone: Manager, group: [ProcessId], limit: Rank) -> Bool {
   (every member in group {
-    phone.visibility(member) is some(own) and not own.rank.outranks(limit)
+    phone.has(member) and not phone.earns_alone(member, Int(limit) + 1)
   })
     and every id: BindingId {
       if phone.binding(id) is some(binding)
@@ -97,7 +105,42 @@ proof fn earns_no_more(
   }
 }
 
-// Whatever a running app reaches through bindings with no cap is as important as it, and runs too.
+// However long the holds were, once they're due, a phone whose processes are all hidden is frozen.
+pub fn wait_out_holds(edit phone: Manager, time: Int, process: ProcessId) -> Placement {
+  proved require every other: ProcessId {
+    not phone.has(other) or phone.visibility(other) == :hidden
+  }
+
+  proved require every id: HoldId {
+    if phone.in_force(id) is some(hold) { hold.end <= time }
+  }
+
+  claim if succeeds { result == :frozen }
+
+  _ = phone.advance_to(time)
+  proof nothing_is_earned(phone, process, importance.weakness(phone, process))
+  proof if phone.has(process) and phone.level(process) > 0 {
+    importance.earns_all_it_has(phone, process, 1, importance.weakness(phone, process))
+  }
+
+  phone.placement(process)
+}
+
+proof fn nothing_is_earned(phone: Manager, process: ProcessId, rounds: Int) {
+  require every other: ProcessId { not phone.earns_alone(other, 1) }
+  decreases max(rounds, 0)
+
+  claim not phone.earns(process, 1, rounds)
+
+  if rounds > 0 {
+    prove every other: ProcessId { not phone.earns(other, 1, rounds - 1) } by {
+      nothing_is_earned(phone, other, rounds - 1)
+    }
+  }
+}
+
+// An app, such as a held process, runs. So does whatever it reaches through bindings with no cap,
+// which is as important as it.
 pub proof fn helpers_keep_up(phone: Manager, app: ProcessId, helper: ProcessId, links: Int) {
   require phone.is_app(app), phone.depends_on(app, helper, links)
 

@@ -54,6 +54,94 @@ pub spec fn Manager.keeps_bindings(self, before: Manager, but: BindingId?) -> Bo
   }
 }
 
+// ## Holds
+
+// This is none if there's no such hold.
+pub spec fn Manager.in_force(self, id: HoldId) -> Hold? {
+  Terms { process, reason, rank, end } = @holds.get(id.serial) else return none
+  Hold { id, process: @holder(process), reason, rank, end }
+}
+
+pub spec fn Manager.keeps_holds(self, before: Manager, but: HoldId?) -> Bool {
+  every id: HoldId { but == id or @in_force(id) == before.in_force(id) }
+}
+
+// The holds that have gone are those of the processes that have, and no other has changed.
+pub spec fn Manager.keeps_holds_of_the_living(self, before: Manager) -> Bool {
+  every id: HoldId {
+    was = before.in_force(id)
+    @in_force(id) == if was is some(hold) and @has(hold.process) { was } else { none }
+  }
+}
+
+// A hold is just as it was, or else it's new, and a visibility had earned its rank.
+pub spec fn Manager.gains_only_earned_holds(self, before: Manager) -> Bool {
+  every id: HoldId {
+    if @in_force(id) is some(hold) and before.in_force(id) != hold {
+      not before.has_issued_hold(id)
+        and before.visibility(hold.process) is some(visibility)
+        and visibility != :hidden
+        and not hold.rank.outranks(visibility.rank)
+    }
+  }
+}
+
+// The hold that a hidden process got when it was hidden, if any, whether or not it's still in
+// force.
+pub spec fn Manager.grace(self, process: ProcessId) -> HoldId? { @details(process)?.grace }
+
+pub spec fn Manager.keeps_graces(self, before: Manager, but: ProcessId?) -> Bool {
+  every process: ProcessId {
+    but == process or not @has(process) or @grace(process) == before.grace(process)
+  }
+}
+
+// This hold is the only one that has changed. It's new, and it was taken now for this long.
+pub spec fn Manager.gained_hold(
+  self,
+  before: Manager,
+  id: HoldId,
+  process: ProcessId,
+  reason: Str,
+  level: Int,
+  duration: Int,
+) -> Bool {
+  hold = @in_force(id) else return false
+  not before.has_issued_hold(id)
+    and @keeps_holds(before, but: id)
+    and hold.process == process
+    and hold.reason == reason
+    and Int(hold.rank) == level
+    and hold.end == min(@now + duration, last_time)
+}
+
+// These are just the holds that were due by this time. They've gone, and no other has changed.
+pub spec fn Manager.ran_out(self, before: Manager, expired: [Hold], time: Int) -> Bool {
+  (every hold in expired { before.in_force(hold.id) == hold and hold.end <= time })
+    and every id: HoldId {
+      was = before.in_force(id)
+      if was is some(hold) and hold.end <= time {
+        @in_force(id) is none and expired.has(hold)
+      } else {
+        @in_force(id) == was
+      }
+    }
+}
+
+// By their end, and then in the order taken.
+pub spec fn Hold.runs_out_before(self, other: Hold) -> Bool {
+  @end < other.end or (@end == other.end and @id.serial < other.id.serial)
+}
+
+// These are just the holds of one process, in the order taken.
+pub spec fn Manager.has_holds(self, process: ProcessId, listed: [Hold]) -> Bool {
+  (every hold in listed { @in_force(hold.id) == hold and hold.process == process })
+    and (every at in 1..listed.size { listed[at - 1].id.serial <= listed[at].id.serial })
+    and every id: HoldId {
+      if @in_force(id) is some(hold) and hold.process == process { listed.has(hold) }
+    }
+}
+
 // ## Ids
 
 pub spec fn Manager.has_issued(self, process: ProcessId) -> Bool {
@@ -64,6 +152,8 @@ pub spec fn Manager.has_issued_binding(self, binding: BindingId) -> Bool {
   binding.handle.serial <= @binding_slots.issued
 }
 
+pub spec fn Manager.has_issued_hold(self, id: HoldId) -> Bool { id.serial <= @holds.issued }
+
 // An id that had been issued still has been, and is only in use if it was before.
 pub spec fn Manager.revives_nothing(self, before: Manager) -> Bool {
   (every process: ProcessId {
@@ -71,9 +161,14 @@ pub spec fn Manager.revives_nothing(self, before: Manager) -> Bool {
       @has_issued(process) and (before.has(process) or not @has(process))
     }
   })
-    and every binding: BindingId {
+    and (every binding: BindingId {
       if before.has_issued_binding(binding) {
         @has_issued_binding(binding) and (before.is_bound(binding) or not @is_bound(binding))
+      }
+    })
+    and every id: HoldId {
+      if before.has_issued_hold(id) {
+        @has_issued_hold(id) and (before.in_force(id) is not none or @in_force(id) is none)
       }
     }
 }
@@ -83,13 +178,21 @@ pub spec fn Manager.revives_nothing(self, before: Manager) -> Bool {
 // A process's rank as a number.
 pub spec fn Manager.level(self, process: ProcessId) -> Int { @graph.level(process.handle.slot) }
 
-// The full recalculation, from visibilities and bindings alone: whether a process has reached this
-// level after ranks have been passed along every binding for this many rounds.
+// Whether a process's visibility or one of its holds gives it at least this level.
+pub spec fn Manager.earns_alone(self, process: ProcessId, level: Int) -> Bool {
+  visibility = @visibility(process) else return false
+  Int(visibility.rank) >= level or any id: HoldId {
+    @in_force(id) is some(hold) and hold.process == process and Int(hold.rank) >= level
+  }
+}
+
+// The full recalculation, from visibilities, holds and bindings alone: whether a process has
+// reached this level after ranks have been passed along every binding for this many rounds.
 pub spec fn Manager.earns(self, process: ProcessId, level: Int, rounds: Int) -> Bool {
   decreases max(rounds, 0)
 
-  visibility = @visibility(process) else return false
-  Int(visibility.rank) >= level
+  if not @has(process) { return false }
+  @earns_alone(process, level)
     or (rounds > 0 and any id: BindingId {
       @binding(id) is some(binding)
         and binding.service == process
@@ -131,14 +234,31 @@ pub spec fn Manager.reports(self, before: Manager, changes: [Change]) -> Bool {
 
 // ## Chains
 
-// The chain starts at a process that has its rank by its own visibility, and ends at this one.
+// The chain starts at a process that has its rank with no client's help, and ends at this one.
 pub spec fn Manager.is_real_chain(self, chain: Chain, process: ProcessId) -> Bool {
   @visibility(chain.source) == chain.visibility
-    and @level(chain.source) == Int(chain.visibility.rank)
+    and @level(chain.source) == Int(chain.hold?.rank else chain.visibility.rank)
+    and (if chain.hold is some(hold) { @is_explained_by(chain.source, hold) })
     and (every at, link in chain.links {
       @is_real_link(if at == 0 { chain.source } else { chain.links[at - 1].service }, link)
     })
     and (chain.links.last()?.service else chain.source) == process
+}
+
+// The hold is the process's, and gives it more than its visibility does. Of those that give as
+// much, it ends last, and then was taken first.
+pub spec fn Manager.is_explained_by(self, process: ProcessId, hold: Hold) -> Bool {
+  visibility = @visibility(process) else return false
+  @in_force(hold.id) == hold
+    and hold.process == process
+    and hold.rank.outranks(visibility.rank)
+    and every id: HoldId {
+      if @in_force(id) is some(other)
+          and other.process == process
+          and not hold.rank.outranks(other.rank) {
+        other.end < hold.end or (other.end == hold.end and hold.id.serial <= id.serial)
+      }
+    }
 }
 
 // The binding exists, and passes its service exactly the rank that it has.
@@ -150,8 +270,12 @@ pub spec fn Manager.is_real_link(self, client: ProcessId, link: Link) -> Bool {
 
 // ## Helpers
 
+pub spec fn Manager.is_held(self, process: ProcessId) -> Bool {
+  any id: HoldId { @in_force(id) is some(hold) and hold.process == process }
+}
+
 pub spec fn Manager.is_app(self, process: ProcessId) -> Bool {
-  @visibility(process) is some(visibility) and visibility != :hidden
+  @visibility(process) is some(visibility) and (visibility != :hidden or @is_held(process))
 }
 
 // Whether a process leads to another through at most this many bindings, none of which has a cap.
@@ -167,9 +291,9 @@ pub spec fn Manager.depends_on(self, client: ProcessId, service: ProcessId, link
     })
 }
 
-// A hidden process that some app depends on.
+// A hidden process that isn't held, and that some app depends on.
 pub spec fn Manager.is_helper(self, process: ProcessId) -> Bool {
-  @visibility(process) == :hidden and any app: ProcessId {
+  @visibility(process) == :hidden and not @is_held(process) and any app: ProcessId {
     @is_app(app) and any links: Int { @depends_on(app, process, links) }
   }
 }

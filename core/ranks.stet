@@ -40,6 +40,9 @@ pub fn passed_rank(client: Rank, cap: Rank) -> Rank {
 
 // The rank of a hold, given the one that was asked for and what its process's visibility earns.
 pub fn held_rank(asked: Rank, earned: Rank) -> Rank {
+  claim result == asked or result == earned or result == :visible
+  claim not (result.outranks(asked) or result.outranks(earned) or result.outranks(:visible))
+
   Rank.all[min(min(Int(asked), Int(earned)), Int(Rank.visible))]
 }
 

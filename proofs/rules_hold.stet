@@ -107,7 +107,7 @@ proof fn first_in_roster_may_end(phone: Manager, process: ProcessId) {
 
   prove every app: ProcessId {
     every links: Int {
-      if phone.is_app(app) and phone.visibility(process) == :hidden {
+      if phone.is_app(app) and not phone.is_app(process) {
         not phone.depends_on(app, process, links)
       }
     }
