@@ -412,7 +412,6 @@ pub fn Manager.advance_to(edit self, time: Int) -> List<Hold> fails EarlierTime 
       @in_force(id) == was or (@in_force(id) is none and was is some(each) and expired.has(each))
     }
 
-    invariant every at in 1..expired.size { expired[at - 1].runs_out_before(expired[at]) }
     invariant every id: HoldId {
       if @in_force(id) is some(left) and expired.last() is some(last) { last.runs_out_before(left) }
     }

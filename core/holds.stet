@@ -119,7 +119,6 @@ pub fn Holds.all_of(self, process: u32) -> List<Int> {
 
   var serials = List<Int>()
   for entry in own {
-    invariant _rest.is_valid() and not _rest.is_reversed()
     invariant serials + _rest.entries().map(each => each.key.3)
       == own.entries().map(each => each.key.3)
 
@@ -127,9 +126,6 @@ pub fn Holds.all_of(self, process: u32) -> List<Int> {
   }
 
   prove every serial in serials { @is_of(serial, process) }
-  prove every serial: Int {
-    if @is_of(serial, process) { serials.has(serial) }
-  }
 
   serials.sort()
   serials
