@@ -57,6 +57,16 @@ pub type HoldRefused =
   // The clock is at `last_time`, so no hold could last.
   | no_time_left
 
+pub HoldRefused is Shown {
+  fn text(self) -> Text {
+    match self {
+      :unneeded => "the hold's rank would be unneeded"
+      :duration_not_positive => "a hold's duration has to be positive"
+      :no_time_left => "the clock is at its last time"
+    }
+  }
+}
+
 // The clock can't go back. A call that fails with this changes nothing.
 pub data EarlierTime { time: Int, now: Int }
 
@@ -66,6 +76,10 @@ pub EarlierTime is Shown {
 
 // A call that fails with this changes nothing.
 pub data NegativeGrace { period: Int }
+
+pub NegativeGrace is Shown {
+  fn text(self) -> Text { "a grace period can't be {@period}" }
+}
 
 // Until its end, a hold counts like a visibility that earns its rank.
 pub data Hold { id: HoldId, process: ProcessId, reason: Text, rank: Rank, end: Int }

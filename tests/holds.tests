@@ -17,6 +17,7 @@ test "a hold climbs no higher than the process's own visibility" {
   expect phone.take_hold(player, "encore", 100) fails HoldRefused.unneeded
   expect phone.hold(song) is not none and phone.rank(player) == :perceptible
   expect phone.take_hold(bank, "payment", 100, :unneeded) fails HoldRefused.unneeded
+  expect "{HoldRefused.unneeded}" == "the hold's rank would be unneeded"
   expect phone.take_hold(
     bank,
     "payment",
