@@ -2,7 +2,7 @@
 
 A process manager, as a Stet package. It passes importance from visible apps to the services that they use, through chains and cycles, and decides who runs, who is frozen and who is ended.
 
-It only decides, and uses no ports. Your program reports what happens, and carries out what `take_changes` and `reclaim` return.
+It only decides, and uses no ports. Your program reports what happens, and carries out what `take_changes` and `reclaim` return. It also moves the clock.
 
 ## Using it
 Add this folder to your project with `stet add DIR phone/importance`, and then:
@@ -40,7 +40,7 @@ demo/main.stet is a longer story, with a cap and a cycle. Run it with `stet buil
 | `:working`, such as a backup | `:background` | `:low_queue` |
 | `:hidden` | `:unneeded` | `:frozen` |
 
-A binding passes its client's rank, or its cap if that's lower. A process has the highest rank that reaches it in this way from some process's visibility, including its own.
+A binding passes its client's rank, or its cap if that's lower. A process has the highest rank that reaches it in this way from some process's visibility or hold, including its own.
 
 | Call | What it does |
 |-|-|
@@ -53,41 +53,76 @@ A binding passes its client's rank, or its cap if that's lower. A process has th
 | `take_changes()` | List whom to move, freeze or thaw since the last call. |
 | `next_to_end()`, `reclaim(wanted, up_to)` | Name or end the least important. By default `reclaim` stops after `:perceptible`, so check its `shortfall`. |
 
-An app, which is any process that isn't hidden, is ended before the hidden helpers that it reaches through bindings with no cap. NOTES.md gives the whole order among equals.
+An app, which is any process that's held or isn't hidden, is ended before the hidden helpers that it reaches through bindings with no cap, unless they're held themselves. NOTES.md gives the whole order among equals.
 
-Given an id that's gone, `stop` and `unbind` return false, and a call that needs the process fails with `NoSuchProcess`. Nothing ties an id to its Manager, so one from another Manager may name the wrong process or binding.
+Given an id that's gone, `stop`, `unbind` and `release` return false, and a call that needs the process fails with `NoSuchProcess`. Nothing ties an id to its Manager, so one from another Manager may name the wrong process, binding or hold.
+
+## Holds
+A hold lets an app finish something off screen. Until its end, it counts like a visibility that earns its rank.
+
+```stet
+var phone = Manager()
+bank = phone.start("bank", :focused)
+keystore = phone.start("keystore")
+phone.bind(bank, keystore)
+phone.take_hold(bank, "payment", 30_000)
+phone.set_visibility(bank, :hidden)
+Console.print(phone.explain(keystore))  // bank (held for payment until 30000) -> keystore
+
+for hold in phone.advance_to(30_000) { Console.print("{hold.reason} ran out") }  // payment ran out
+```
+
+| Call | What it does |
+|-|-|
+| `take_hold(process, reason, duration, rank)` | Take a hold, and return its id. It gets the lowest of the optional rank, `:visible`, and what the process's own visibility earns now. It fails with `NoSuchProcess`, or with `HoldRefused.unneeded` or `HoldRefused.duration_not_positive`. |
+| `hold(id)`, `release(id)` | Read a hold, which is none once it's gone, or remove it early. |
+| `now`, `next_hold_end()` | Give the time, which starts at 0, or when the next hold ends, if any. |
+| `advance_to(time)` | Move the clock, and list the holds that ran out, by their end and then in the order taken. One that's taken at 100 for 50 is gone at 150. An earlier time fails with `EarlierTime`. |
+| `set_grace_period(period)` | From now on, give a process that becomes hidden a `:background` hold for this long, with the reason "grace". Hiding it again doesn't renew that, and any other visibility removes it unreported. The default, 0, is none. |
+
+A hold counts from `now`, so move the clock before you take one or hide an app. Memory pressure goes by rank, so by default it spares a `:visible` hold, and may end a lower one. Stopping or ending a process removes its holds, which are never reported as run out. `reclaim` lists them in each ended process's `cut_short`.
+
+Times and durations are whole milliseconds. The clock's limit is `last_time`, which is 2^63 - 1, or 292 million years. A hold or grace that would end later ends then. At that very time there's no grace, and `take_hold` fails with `HoldRefused.no_time_left`.
 
 ## Speed
 A change recomputes only the processes whose rank it raises or whose chain ran through it, and looks only at their bindings. The field `recomputed` counts those processes.
 
 It usually stops early at a service that has another client which passes the same rank by a chain that's no longer. If the others' chains are all longer, everything whose chain ran through the service is recomputed, though no rank changes. So a run of changes, or one `reclaim`, can take quadratic time. If each app has a helper that binds the previous app's helper, ending 1,000 apps takes 0.04 s, and ending 10,000 takes 4 s.
 
+Taking, releasing or running out a hold is one such change, plus a search in sorted indexes, so moving the clock never goes through the holds that are waiting. A move costs the sum of its holds' changes, and so can be quadratic too. If 10,000 held apps bind each other in a line, and their holds run out from its far end, one move past them all takes 4 s.
+
 These times are from one run of bench/main.stet at each size.
 
 | | 1,000 processes | 1,000,000 |
 |-|-:|-:|
-| Change a visibility, with three random bindings for each process | 0.7 µs | 7 µs |
-| Replace a binding there | 0.25 µs | 3 µs |
-| End a process there | 1 µs | 22 µs |
-| Show and hide one client of a service that every process binds | 0.11 µs | 0.11 µs |
-| Raise and drop one cycle of all the processes, for each member | 0.03 µs | 0.03 µs |
+| Change a visibility, with three random bindings for each process | 1.8 µs | 26 µs |
+| Replace a binding there | 0.7 µs | 9 µs |
+| End a process there | 2.4 µs | 55 µs |
+| Show and hide one client of a service that every process binds | 0.25 µs | 0.21 µs |
+| Raise and drop one cycle of all the processes, for each member | 0.1 µs | 0.1 µs |
+| Take a hold on each process and hide it | 0.24 µs | 0.5 µs |
+| Run one of those holds out | 0.33 µs | 0.65 µs |
 
 ## What's proved, and what's tested
 These are proved of the calls above, for any Manager and after any sequence of calls. The claims are in importance.stet and proved.stet, and rules.stet defines their terms.
-- **Ranks.** `rank` gives exactly what a full recalculation from the visibilities and bindings would. `start`, `stop`, `set_visibility`, `bind` and `unbind` change just the visibilities and bindings that they say, and fail only if they're given a process that doesn't exist.
-- **Cycles.** However a group of processes bind each other, none ranks higher than their own visibilities and their outside clients allow. A hidden group whose outside clients have left is frozen.
-- **Ending.** Each process that `reclaim` ends is a least important one at that moment, and is no higher than `up_to`. `next_to_end` names such a process too, if there are any processes. `reclaim` reports just the processes that it ended, and falls short only if all that's left outranks `up_to`. It stops once enough is free, and its shortfall is exact.
+- **Ranks.** `rank` gives exactly what a full recalculation from the visibilities, bindings and holds in force would. `start`, `stop`, `set_visibility`, `bind` and `unbind` change just the visibilities and bindings that they say, and fail only if they're given a process that doesn't exist. The calls for holds change no visibility or binding.
+- **Holds.** `take_hold` gives the rank and end described above, and is refused in just those cases, with nothing changed. No call renews or raises a hold, gives one to a process that was already hidden, or gives one a higher rank than its process's visibility had earned. A hold goes only when it's released or runs out, when its process goes, or, if it's grace, when its process is shown.
+- **The clock.** No hold is in force at or after its end. `advance_to` refuses only an earlier time, and removes and reports just the holds that are due, in order. `next_hold_end` is the soonest end. If every process is hidden, all are frozen once the last hold has run out.
+- **Grace.** A process gets it just when it becomes hidden, for the period that's set then. Showing it removes that hold and no other.
+- **Cycles.** However a group of processes bind each other, none ranks higher than their own visibilities and holds and their outside clients allow. A hidden group with no holds whose outside clients have left is frozen.
+- **Ending.** Each process that `reclaim` ends is a least important one at that moment, and is no higher than `up_to`. `next_to_end` names such a process too, if there are any processes. `reclaim` reports just the processes that it ended, each with just its holds in the order taken, and falls short only if all that's left outranks `up_to`. It stops once enough is free, and its shortfall is exact.
 - **Names and sizes.** `name` and `reclaim` give the name that a process was started with, and `reclaim` counts and reports the size that it was last given.
-- **Helpers.** Whatever an app reaches through bindings with no cap ranks at least as high as the app, and isn't frozen. If it's hidden, `reclaim` doesn't end it and `next_to_end` doesn't name it.
-- **Chains.** `chain` starts at a process that has its rank by its own visibility, follows bindings that exist, and passes exactly the rank of each process along it.
+- **Helpers.** An app, such as a held process, isn't frozen. Whatever it reaches through bindings with no cap ranks at least as high, and isn't frozen either. If that's hidden and not held, `reclaim` doesn't end it and `next_to_end` doesn't name it.
+- **Chains.** `chain` starts at a process that has its rank by its own visibility or by the hold that it names, follows bindings that exist, and passes exactly the rank of each process along it. A process's own visibility is its chain if that's enough, and otherwise one of its holds is, if that's enough: the one that ends last, and then the first taken.
 - **Queues.** `placement` and `members` agree with the ranks. `take_changes` lists every process whose placement differs from the one last reported, with both placements, and no other. Only the rank `:unneeded` is frozen, and a higher rank never earns a worse queue.
 - **Ids.** A new id has never been issued before, and one that's gone never comes back.
 
 The proofs cover calls that return. Only `chain` is proved to end, and indexes and arithmetic that the compiler can't prove safe are checked at run time. The claims read the two tables in core/ranks.stet, so which rank a visibility earns, and which queue a running process gets, are only tested.
 
 These are only tested too:
-- That a change recomputes only what it affects. Generated runs check which processes are recomputed, and how often (core/ranking.tests). test/large.stet would never finish if a small change looked at a million processes, and test/crowds.stet fails if handing a service from one app to another keeps looking through its other clients.
+- That a change recomputes only what it affects. Generated runs check which processes are recomputed, and how often (core/ranking.tests). test/large.stet would never finish if a small change looked at a million processes, nor test/many_holds.stet if one went through a million holds, and test/crowds.stet fails if handing a service from one app to another keeps looking through its other clients.
 - The order of ending among equals, which each step of generated runs compares with a plain version (tests/order.tests).
-- The order of `members`, that it and `take_changes` list nobody twice, the order and ranks in `reclaim`'s report, and the words of `explain`.
+- That one long move leaves the same chains, changes and order of ending as many short ones (tests/clock.tests).
+- The order of `members`, that it and `take_changes` list nobody twice, the order of the processes and their ranks in `reclaim`'s report, that it lists no hold twice, and the words of `explain`.
 
-tests/agreement.tests also compares the proved rules with a plain model that shares no code with the package. A program that imports the package proves some of its internal requirements again, which adds 15 to 30 seconds to its first `stet prove`.
+tests/agreement.tests also compares the proved rules with a plain model that shares no code with the package. A program that imports the package proves some of its internal requirements again, which adds about a minute to its first `stet prove`.
