@@ -1,8 +1,8 @@
 # Notes
 
 ## Open questions about the spec
-- **What happens to a hold that would end after the clock's last time?** The clock stops at 2^63 - 1 ms. Such a hold, or grace, ends at that time instead, so that moving the clock can end every hold. Once the clock is there, no hold can last at all, so `take_hold` is refused for a fourth reason and there's no grace. The alternative is to refuse every duration that doesn't fit.
-- **Should a hold have a longest duration?** None was given, so an app on screen can be held for years if the host asks for that. The alternative is a limit that the host sets, as it does the grace period.
+- **May a call end a process that's more important than the one it spares?** The ticket on sparing says that the others go on in today's order, but SPEC.md and rule 3 forbid that while the spared process remains. The ticket doesn't lift the rule, so it wins: a call that spares a `working` backup doesn't end `perceptible` music, and reports a shortfall instead. One that spares a frozen process ends only frozen ones. The alternative is to leave the spared process out of rule 3.
+- **May a call end the helpers of the app that it spares?** Today's order would reach them next, but rule 4 forbids that while the app lives. So they're passed over too, even if the call then falls short. The alternative is to end them, which could lose the work that sparing is meant to save.
 
 ## Rules that must always hold
 1. After any change, every process has exactly the rank that a full recalculation from the visibilities, bindings and holds in force would give it.
@@ -13,12 +13,16 @@
 6. A change recomputes only the part of the graph that it affects. Moving the clock doesn't go through the holds that are still waiting.
 7. The id of a process, a binding or a hold that's gone never refers to another one.
 8. Holds can't keep anything important for ever. None outlives its end or outranks what its process's visibility earned just before it, and nothing hidden can take another.
+9. A call for memory never ends the process that it was told to spare. Rules 3 and 4 still count that process.
+10. The report of a call for memory lists just the processes that were ended, and its shortfall is exact.
 
 ## Other rules
 - "Affected" in rule 6 means that the process's rank rises, or that its chain ran through what changed: the binding that was removed, the process that was stopped, was given a visibility, or gained or lost a hold, or a process whose rank rises. Such a process may be recomputed and end up with the rank that it had.
 - For the order of ending, a held process is an app and isn't hidden, even if its only hold is its grace.
 - A process waits to be ended while its chain comes from a client of the same rank. A hidden one also waits while another process that isn't frozen binds it with no cap. Of the processes at the lowest rank that aren't waiting, the one that has been in that state longest goes first, whatever its size.
-- If all of them are waiting, which takes a cycle, an app goes first, or else a hidden process whose rank comes straight through a cap. Again it's the one that has been in that state longest.
+- If all of them are waiting, which takes a cycle or a spared process, an app goes first, or else a hidden process whose rank comes straight through a cap, or else any other. Again it's the one that has been in that state longest.
+- Sparing gives a process no rank. If a call ends the client that the spared process had its rank from, it falls as usual, and from then on the call ends nothing above its new rank.
+- Sparing protects only the helpers that rule 4 does. So a service can still be ended if it's an app itself, if the spared app binds it with a cap, or if the spared process is hidden and not held. Helpers that are passed over keep their places in the order.
 - A process that would free no memory is still ended before a more important one.
 - Stopping or ending a process removes its bindings in both directions. Nothing restarts a service for its clients.
 - `take_changes` leaves out processes that are gone, and any move that was undone since it was last called.
@@ -29,7 +33,6 @@
 - If a hold could be refused for several reasons, the host is told the first of these: the process is gone, the rank would be `unneeded`, the duration isn't positive, the clock is at its last time.
 - Holds run out one at a time, in the order of the report, and each is a change of its own. So one long move also leaves the same chains and order of ending as many short ones.
 - A grace hold is reported like any other when it runs out or is cut short. The host can release it by the id in a chain, and hiding the process again doesn't bring it back.
-- A negative grace period is refused.
 
 The owner has decided these:
 - By default, memory pressure ends nothing that's ranked `visible` or `focused`, even if too little is freed. A caller can lift that.
@@ -38,3 +41,6 @@ The owner has decided these:
 - A process is affected if its chain changes, even if its rank doesn't. So when a service is left with only clients that have longer chains, all that it supports is recomputed, and a run of changes can take quadratic time.
 - Only hidden helpers that are bound with no cap have to outlast their app. One can be ended just before an app of the same rank if it's `working` itself, or if its binding has a cap, even one above the app's rank.
 - A program has one Manager. An id from another Manager, or one that a copy issued, isn't refused, and may name an unrelated process, binding or hold.
+- The clock stops at 2^63 - 1 ms. A hold or grace that would end later ends then. Once the clock is there, `take_hold` is refused and there's no grace.
+- A hold has no longest duration. The host alone decides how long it is.
+- A negative grace period is refused.
