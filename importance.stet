@@ -10,6 +10,7 @@ import ./core/ranking { Graph }
 import ./core/ranks
 import ./core/schedule { Schedule }
 import ./core/slots { Handle, Slots, put }
+import ./core/sparing { Sparing }
 
 // From least to most important: :unneeded, :background, :perceptible, :visible and :focused.
 pub type Rank = ranks.Rank
@@ -561,7 +562,16 @@ pub fn Manager.next_to_end(self) -> ProcessId? {
 
 // Ends the least important processes, one at a time, until the wanted memory is free or all that's
 // left outranks `up_to`. Ranks are updated after each, so an app's helpers follow it.
-pub fn Manager.reclaim(edit self, wanted: Size, up_to: Rank = :perceptible) -> Reclaimed {
+//
+// The process that's named as `sparing` is passed over, unless it's gone. It's still there, so
+// nothing that outranks it is ended, and if it's an app, nor are its helpers.
+pub fn Manager.reclaim(
+  edit self,
+  wanted: Size,
+  up_to: Rank = :perceptible,
+  sparing: ProcessId? = none,
+) -> Reclaimed {
+  claim if sparing is some(spared) { @has(spared) == (old self).has(spared) }
   claim result.shortfall == max(wanted - result.ended.sum(each => each.memory), 0)
   claim every each in result.ended { not each.rank.outranks(up_to) }
 
@@ -589,13 +599,21 @@ pub fn Manager.reclaim(edit self, wanted: Size, up_to: Rank = :perceptible) -> R
   claim @lost_only(old self, result.ended)
   claim Manager.stop.calls.size == result.ended.size
 
-  // It only falls short if all that's left is too important.
+  // It only falls short if all that's left is too important, or has to stay with the spared
+  // process.
   claim if result.shortfall > 0 {
-    every process: ProcessId { not @has(process) or @level(process) > Int(up_to) }
+    every process: ProcessId {
+      not @has(process)
+        or @level(process) > Int(up_to)
+        or (sparing is some(spared) and @stays_with(process, spared))
+    }
   }
 
+  var search: Sparing? = none
+  if sparing is some(spared) and @has(spared) { search = Sparing(spared.handle.slot) }
+
   var ended = List<Ended>(), freed = 0
-  while freed < wanted and @next_to_end() is some(process) {
+  while freed < wanted and @next_to_reclaim(edit search) is some(process) {
     slot = process.handle.slot
     rank = @graph.standing(slot).rank
     if rank.outranks(up_to) { break }
@@ -662,6 +680,11 @@ pub fn Manager.explain(self, process: ProcessId) -> Text fails NoSuchProcess {
 fn end_after(now: Int, duration: Int) -> Int? {
   lasts = min(duration, last_time - now)
   if lasts > 0 { now + lasts } else { none }
+}
+
+fn Manager.next_to_reclaim(self, edit search: Sparing?) -> ProcessId? {
+  edit sparing = search else return @next_to_end()
+  @id_at(try sparing.next_to_end(@graph, @schedule.roster))
 }
 
 // Returns a process's strongest hold, if that outranks what its visibility earns.

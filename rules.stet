@@ -304,6 +304,14 @@ pub spec fn Manager.is_least_important(self, process: ProcessId) -> Bool {
   @has(process) and every other: ProcessId { not @has(other) or @level(process) <= @level(other) }
 }
 
+// The process can't be ended while the spared one remains.
+pub spec fn Manager.stays_with(self, process: ProcessId, spared: ProcessId) -> Bool {
+  @has(spared)
+    and (process == spared
+      or @level(process) > @level(spared)
+      or (@is_app(spared) and @is_helper(process)))
+}
+
 // These processes existed and have gone, as have their bindings, and nothing else has changed.
 pub spec fn Manager.lost_only(self, before: Manager, ended: [Ended]) -> Bool {
   (every each in ended { before.has(each.process) and not @has(each.process) })

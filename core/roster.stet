@@ -87,6 +87,15 @@ pub fn Roster.next_to_end(self) -> u32? {
   none
 }
 
+// These two go through the processes of one rank and turn, in order.
+pub fn Roster.first(self, rank: Rank, turn: Turn) -> u32? { @lists.first(list_for(rank, turn)) }
+
+pub fn Roster.after(self, process: u32) -> u32? {
+  proved require @has(process)
+
+  @lists.after(process)
+}
+
 // The number of the list that a process is in.
 pub spec fn Roster.place(self, process: u32) -> Int { @lists.home(process) }
 
