@@ -17,6 +17,8 @@ type Step =
   | take_changes
   | resize(u8, u8)
   | reclaim(u8, Rank)
+  // The last u8 picks the process to spare from all that were ever started.
+  | reclaim_sparing(u8, Rank, u8)
   | hold(u8, Int, Rank)
   | release(u8)
   | advance_by(Int)
@@ -47,7 +49,8 @@ fn Trial.apply(edit self, step: Step) {
   // A reclaim is many changes, as is a move that ends several holds, and a process's chain may move
   // between them.
   ends_several = step is :advance_by(_) and before.model.holds.size - @model.holds.size > 1
-  if step is not :reclaim(_, _) and not ends_several { @check_work(step, before) }
+  reclaims = step is :reclaim(_, _) | :reclaim_sparing(_, _, _)
+  if not reclaims and not ends_several { @check_work(step, before) }
 }
 
 // The work that the manager reports covers each rank that moved, and at most six recomputations of
@@ -105,7 +108,8 @@ fn Trial.change_both(edit self, step: Step) {
       @phone.set_memory(process, memory)
       @model.processes[process].memory = memory
     }
-    :reclaim(wanted, up_to) => @reclaim(wanted, up_to)
+    :reclaim(wanted, up_to) => @reclaim(wanted, up_to, none)
+    :reclaim_sparing(wanted, up_to, pick) => @reclaim(wanted, up_to, picked(@process_ids, pick))
     :hold(pick, duration, asked) => @take_hold(@process(pick) else return, duration, asked)
     :release(pick) => {
       hold = picked(@model.holds, pick) else return
@@ -183,9 +187,9 @@ fn Trial.take_hold(edit self, process: ProcessId, duration: Int, asked: Rank) {
 
 // Replays the endings in the model, with a full recalculation before each. A copy of the manager
 // takes them one at a time, to show what the order was in between.
-fn Trial.reclaim(edit self, wanted: Size, up_to: Rank) {
+fn Trial.reclaim(edit self, wanted: Size, up_to: Rank, spared: ProcessId?) {
   var replay = copy @phone
-  reclaimed = @phone.reclaim(wanted, up_to)
+  reclaimed = @phone.reclaim(wanted, up_to, sparing: spared)
   var freed = 0
   for ended in reclaimed.ended {
     levels = @model.levels()
@@ -196,17 +200,29 @@ fn Trial.reclaim(edit self, wanted: Size, up_to: Rank) {
     expect freed < wanted and level(ended.rank) <= level(up_to)
 
     // A focused app's helper is never the one to go, and nor is any that a living app depends on.
-    expect ended.rank != :focused or process.visibility == :focused
+    // If the focused app is spared, a service that's an app itself may go in its place.
+    expect ended.rank != :focused
+      or process.visibility == :focused
+      or (@model.is_app(ended.process) and spared == replay.chain(ended.process).source)
     expect not @model.helpers().has(ended.process)
     freed += process.memory
-    expect replay.next_to_end() == ended.process
+    expect @order.is_first(ended.process, among: @model.endable(spared))
+    if not @model.processes.any((id, _) => spared == id) {
+      expect replay.next_to_end() == ended.process
+    }
+
     replay.stop(ended.process)
     @model.remove(ended.process)
     @order.observe(replay, @model)
   }
 
   expect reclaimed.shortfall == max(wanted - freed, 0)
-  expect freed >= wanted or @model.levels().all((_, left) => left > level(up_to))
+  left = @model.levels()
+  expect freed >= wanted or @model.endable(spared).all(id => left[id] > level(up_to))
+
+  // Whatever was passed over has kept its place.
+  expect @phone.next_to_end() == replay.next_to_end()
+  expect Placement.all.all(placement => @phone.members(placement) == replay.members(placement))
 }
 
 fn Trial.take_changes(edit self) {
@@ -334,13 +350,18 @@ test "a long run with holds agrees with a full recalculation" (seed: u32) {
   var rng = random.new(seed), trial = Trial {}
   trial.run(List.filled(rng.between(2, 10), Step.start(:hidden)))
   for _ in 0..120 { trial.run(random_hold_steps(edit rng)) }
+  for spared in trial.process_ids {
+    var sparing = copy trial
+    sparing.reclaim(10_000, Rank.all[rng.below(5)], spared)
+    sparing.compare()
+  }
+
   while not trial.model.processes.is_empty() { trial.run([:reclaim(255, :focused)]) }
 }
 
 // A focused app caps many services at one rank, which gives ties and cycles of every kind there.
-test "equals are ended in order, and never before an app that depends on them" (seed: u32) {
-  set_time_limit(120s)
-  var rng = random.new(seed), trial = Trial {}
+fn tied_trial(edit rng: random.Rng) -> Trial {
+  var trial = Trial {}
   tied = Visibility.all[rng.between(1, 3)]
   visibilities = [Visibility.hidden, :hidden, :hidden, :working, tied]
   count = rng.between(3, 10)
@@ -358,7 +379,26 @@ test "equals are ended in order, and never before an app that depends on them" (
     trial.run([step])
   }
 
+  trial
+}
+
+test "equals are ended in order, and never before an app that depends on them" (seed: u32) {
+  set_time_limit(120s)
+  var rng = random.new(seed), trial = tied_trial(edit rng)
   while not trial.model.processes.is_empty() { trial.run([:reclaim(255, :focused)]) }
+}
+
+test "whichever of those is spared, the others go in order for as long as they may" (seed: u32) {
+  set_time_limit(120s)
+  var rng = random.new(seed)
+  tied = tied_trial(edit rng)
+  for pick, spared in tied.process_ids {
+    var in_steps = copy tied, at_once = copy tied
+    for _ in 0..4 { in_steps.run([:reclaim_sparing(255, :focused, u8(pick))]) }
+    at_once.reclaim(10_000, :focused, spared)
+    at_once.compare()
+    expect at_once.phone.has(spared) and at_once.model == in_steps.model
+  }
 }
 
 test "every graph of three processes and two kinds of binding agrees as its apps come and go" {

@@ -100,6 +100,15 @@ pub fn Model.helpers(self) -> List<ProcessId> {
   reached[app_count..]
 }
 
+// The processes that a call for memory may end next, whatever its limit: any but the spared one,
+// so long as none that's less important remains (rule 3) and no app depends on it (rule 4).
+pub fn Model.endable(self, spared: ProcessId?) -> List<ProcessId> {
+  (levels, helpers) = (@levels(), @helpers())
+  levels.keys().filter(id => {
+    spared != id and levels.all((_, other) => other >= levels[id]) and not helpers.has(id)
+  })
+}
+
 pub fn Model.remove(edit self, process: ProcessId) -> ignorable Bool {
   @bindings.retain((_, binding) => binding.client != process and binding.service != process)
   @holds.retain(hold => hold.process != process)

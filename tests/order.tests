@@ -2,7 +2,7 @@
 import importance { Chain, Manager, ProcessId }
 import ./model { Model, level }
 
-// In the order that they go. A process that waits only goes if a cycle leaves no other.
+// In the order that they go. A process that waits only goes if no other may.
 type Wait = not_waiting | waiting_app | waiting_at_cap | waiting_helper
 
 data State { level: Int, wait: Wait }
@@ -26,6 +26,11 @@ pub fn Order.observe(edit self, phone: Manager, model: Model) {
   // The processes that one change put in the same state may go in any order.
   expect phone.next_to_end().map(process => place(@spells[process]))
     == @spells.map((_, spell) => place(spell)).min()
+}
+
+// Whether a process is one of these, and none of the others is due before it.
+pub fn Order.is_first(self, process: ProcessId, among: [ProcessId]) -> Bool {
+  among.has(process) and among.all(other => place(@spells[process]) <= place(@spells[other]))
 }
 
 fn place(spell: Spell) -> (Int, Int, Int) {
