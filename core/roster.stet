@@ -7,7 +7,7 @@ import ./ranks { Rank, rank_count }
 import ./slots { put }
 
 const turn_count = Turn.all.size
-const list_count = rank_count * turn_count
+pub const list_count = rank_count * turn_count
 
 pub type Roster { lists: Lists, list_of: List<u8> = [] }
   claim @lists.list_count() == list_count and @lists.item_count() == @list_of.size
@@ -87,8 +87,10 @@ pub fn Roster.next_to_end(self) -> u32? {
   none
 }
 
-// These two go through the processes of one rank and turn, in order.
-pub fn Roster.first(self, rank: Rank, turn: Turn) -> u32? { @lists.first(list_for(rank, turn)) }
+pub fn Roster.is_in(self, process: u32, list: Int) -> Bool { @list_of[process] == list }
+
+// These two go through one list, in order.
+pub fn Roster.first(self, list: Int) -> u32? { @lists.first(list) }
 
 pub fn Roster.after(self, process: u32) -> u32? {
   proved require @has(process)

@@ -2,7 +2,7 @@
 // the choice is only ever among the least important, and never falls on one of its helpers.
 
 import ./ranking { Graph, Turn }
-import ./roster { Roster }
+import ./roster { Roster, list_count, list_for }
 
 pub type Sparing {
   pub readonly spared: u32,
@@ -10,22 +10,35 @@ pub type Sparing {
   // The spared process and its helpers. Most calls never reach a helper's turn, so they're only
   // found then. None of them is ended, so they stay the same for the rest of the call.
   kept: Set<u32>? = none,
+
+  // For each of the roster's lists, the last process that was passed over. Processes only join a
+  // list at its end, so the next search can start there, and needn't pass every helper again.
+  marks: [u32?; list_count] = [none; list_count],
 }
 
 pub fn Sparing.new(spared: u32) -> Sparing { Sparing { spared } }
 
 // Returns the first process of the lowest rank that needn't be kept.
 pub fn Sparing.next_to_end(edit self, graph: Graph, roster: Roster) -> u32? {
+  @drop_moved_marks(roster)
   lowest = graph.standing(try roster.next_to_end()).rank
   for turn in Turn.all {
-    var next = roster.first(lowest, turn)
+    list = list_for(lowest, turn)
+    var next = if @marks[list] is some(mark) { roster.after(mark) } else { roster.first(list) }
     while next is some(process) {
       if not @keeps(graph, process, turn) { return process }
+      @marks[list] = process
       next = roster.after(process)
     }
   }
 
   none
+}
+
+fn Sparing.drop_moved_marks(edit self, roster: Roster) {
+  for list in 0..list_count {
+    if @marks[list] is some(mark) and not roster.is_in(mark, list) { @marks[list] = none }
+  }
 }
 
 // By a helper's turn, every other app of its rank has gone, so only the spared one can need it.

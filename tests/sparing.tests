@@ -151,3 +151,26 @@ test "a spared process that isn't an app doesn't protect its services" {
   _ = phone.start("backup", :working)
   expect names(phone.reclaim(1, sparing: sync)) == ["backup", "disk"]
 }
+
+test "a helper that was passed over can change its turn, and those behind it still go" {
+  var phone = Manager()
+  shop = phone.start("shop", :focused)
+  backup = phone.start("backup", :working)
+  disk = phone.start("disk")
+  ads = phone.start("ads")
+  phone.bind(backup, phone.start("cache"))
+  phone.bind(backup, ads, cap: :visible)
+  phone.bind(ads, disk)
+  phone.bind(backup, phone.start("thumbnails"), cap: :visible)
+
+  // This sends the service that the disk's rank comes through to the back, behind the disk.
+  phone.set_visibility(ads, :working)
+  phone.set_visibility(ads, :hidden)
+  phone.bind(backup, disk)
+  phone.bind(shop, disk, cap: :background)
+  phone.bind(backup, phone.start("previews"), cap: :visible)
+  expect phone.explain(disk) == "backup (working) -> ads -> disk"
+
+  expect names(phone.reclaim(1, sparing: backup)) == ["thumbnails", "ads", "previews"]
+  expect phone.explain(disk) == "shop (focused) -> disk (capped at background)"
+}
