@@ -10,7 +10,7 @@ import ./core/ranking { Graph }
 import ./core/ranks
 import ./core/schedule { Schedule }
 import ./core/slots { Handle, Slots, put }
-import ./core/sparing { Sparing }
+import ./core/sparing { Sparing, is_for_helpers }
 
 // From least to most important: :unneeded, :background, :perceptible, :visible and :focused.
 pub type Rank = ranks.Rank
@@ -215,6 +215,14 @@ pub fn Manager.stop(edit self, process: ProcessId) -> ignorable Bool {
   claim every binding: BindingId {
     was = (old self).binding(binding)
     @binding(binding) == if was?.client == process or was?.service == process { none } else { was }
+  }
+
+  // A call that spares a process relies on these to carry on from where it was.
+  claim @schedule.roster.keeps_order(old @schedule.roster)
+  claim if result {
+    not @graph.has(process.handle.slot)
+      and @graph.keeps_processes(old @graph, but: process.handle.slot)
+      and @graph.drops_only_those_of(old @graph, process.handle.slot)
   }
 
   if not @has(process) { return false }
@@ -571,7 +579,9 @@ pub fn Manager.reclaim(
   up_to: Rank = :perceptible,
   sparing: ProcessId? = none,
 ) -> Reclaimed {
+  // The spared process is never ended.
   claim if sparing is some(spared) { @has(spared) == (old self).has(spared) }
+
   claim result.shortfall == max(wanted - result.ended.sum(each => each.memory), 0)
   claim every each in result.ended { not each.rank.outranks(up_to) }
 
@@ -614,6 +624,15 @@ pub fn Manager.reclaim(
 
   var ended = List<Ended>(), freed = 0
   while freed < wanted and @next_to_reclaim(edit search) is some(process) {
+    invariant @lost_only(old self, ended) and @keeps_holds_of_the_living(old self)
+    invariant @keeps_details(old self, but: none) and @revives_nothing(old self)
+    invariant every each in ended { (old self).has_holds(each.process, each.cut_short) }
+    invariant if search is some(going) {
+      sparing == @holder(going.spared) and @can_resume(going)
+    } else {
+      if sparing is some(spared) { (old self).visibility(spared) is none }
+    }
+
     slot = process.handle.slot
     rank = @graph.standing(slot).rank
     if rank.outranks(up_to) { break }
@@ -621,7 +640,9 @@ pub fn Manager.reclaim(
     Process { name, memory, .. } = @processes[slot]
     ended.push(Ended { process, name, rank, memory, cut_short: @holds_of(process) })
     freed += memory
+    spec before = self
     @stop(process)
+    proof if search is some(going) { stop_leaves_it_sound(before, self, going, slot) }
   }
 
   Reclaimed { ended, shortfall: max(wanted - freed, 0) }
@@ -683,8 +704,32 @@ fn end_after(now: Int, duration: Int) -> Int? {
 }
 
 fn Manager.next_to_reclaim(self, edit search: Sparing?) -> ProcessId? {
+  proved require if search is some(sparing) { @can_resume(sparing) }
+
+  claim search?.spared == (old search)?.spared
+  claim if search is some(sparing) {
+    @can_resume(sparing) and sparing.is_at_marks(@schedule.roster)
+  }
+
+  claim if result is some(process) {
+    @is_least_important(process)
+      and not @is_helper(process)
+      and if search is some(sparing) { not sparing.is_kept(process.handle.slot) }
+  } else {
+    every process: ProcessId {
+      not @has(process)
+        or (search is some(sparing) and @stays_with(process, @holder(sparing.spared)))
+    }
+  }
+
   edit sparing = search else return @next_to_end()
-  @id_at(try sparing.next_to_end(@graph, @schedule.roster))
+  slot = sparing.next_to_end(@graph, @schedule.roster) else {
+    proof all_that_is_kept_stays(self, sparing)
+    return none
+  }
+
+  proof first_not_kept_may_end(self, sparing, slot)
+  @id_at(slot)
 }
 
 // Returns a process's strongest hold, if that outranks what its visibility earns.

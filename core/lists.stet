@@ -78,7 +78,7 @@ fn unless_end(item: u32) -> u32? {
 pub fn Lists.push(edit self, list: Int, item: u32) {
   proved require @home(item) == nowhere
 
-  claim list >= 0 and @is_moved(old self, item, list)
+  claim list >= 0 and @is_moved(old self, item, list) and @keeps_order(old self)
 
   first = @first(list) else {
     @firsts[list] = item
@@ -124,7 +124,7 @@ pub fn Lists.rotate_to(edit self, list: Int, item: u32) {
 pub fn Lists.remove(edit self, list: Int, item: u32) {
   proved require list != nowhere and @home(item) == list
 
-  claim @is_moved(old self, item, nowhere)
+  claim @is_moved(old self, item, nowhere) and @keeps_order(old self)
 
   Link { previous, next } = @links[item]
   first = @firsts[list]
@@ -137,7 +137,7 @@ pub fn Lists.remove(edit self, list: Int, item: u32) {
 pub fn Lists.move(edit self, item: u32, from: Int, to: Int) {
   proved require from != nowhere and @home(item) == from
 
-  claim @is_moved(old self, item, to)
+  claim @is_moved(old self, item, to) and @keeps_order(old self)
 
   if from == to { return }
   @remove(from, item)
@@ -185,6 +185,15 @@ pub spec fn Lists.is_moved(self, before: Lists, item: u32, list: Int) -> Bool {
     and @item_count() == before.item_count()
     and @home(item) == list
     and every other: u32 { other == item or @home(other) == before.home(other) }
+}
+
+// Nothing has got ahead of an item that's still in the same list.
+pub spec fn Lists.keeps_order(self, before: Lists) -> Bool {
+  every item: u32 {
+    every ahead: u32 {
+      if @home(item) == before.home(item) and @is_left(ahead, item) { before.is_left(ahead, item) }
+    }
+  }
 }
 
 spec fn Lists.has_ends(self, list: Int) -> Bool {

@@ -41,6 +41,7 @@ pub fn Roster.update(edit self, process: u32, rank: Rank, turn: Turn) {
   proved require @has(process)
 
   claim @place(process) == list_for(rank, turn) and @keeps_others(old self, process)
+  claim @keeps_order(old self)
 
   list = list_for(rank, turn)
   @lists.move(process, @list_of[process], list)
@@ -50,7 +51,7 @@ pub fn Roster.update(edit self, process: u32, rank: Rank, turn: Turn) {
 pub fn Roster.remove(edit self, process: u32) {
   proved require @has(process)
 
-  claim not @has(process) and @keeps_others(old self, process)
+  claim not @has(process) and @keeps_others(old self, process) and @keeps_order(old self)
 
   @lists.remove(@list_of[process], process)
 }
@@ -102,6 +103,11 @@ pub fn Roster.after(self, process: u32) -> u32? {
 pub spec fn Roster.place(self, process: u32) -> Int { @lists.home(process) }
 
 pub spec fn Roster.has(self, process: u32) -> Bool { @place(process) != nowhere }
+
+// Whether a walk through one list that's about to visit `next` has yet to visit a process.
+pub spec fn Roster.is_left(self, next: u32?, process: u32) -> Bool { @lists.is_left(next, process) }
+
+pub spec fn Roster.keeps_order(self, before: Roster) -> Bool { @lists.keeps_order(before.lists) }
 
 spec fn Roster.keeps_others(self, before: Roster, process: u32) -> Bool {
   every other: u32 { other == process or @place(other) == before.place(other) }

@@ -41,10 +41,12 @@ pub fn Schedule.follow(edit self, graph: Graph) {
   proved require @matches_except(graph, graph.touched, graph.requeued)
 
   claim @matches_except(graph, [], []) and @keeps_members(old self)
+  claim @roster.keeps_order(old @roster)
 
   for at, process in graph.touched {
     invariant @matches_except(graph, graph.touched[at..], graph.requeued)
       and @keeps_members(old self)
+    invariant @moves_once(old self, graph)
 
     rank = graph.standing(process).rank
     @roster.update(process, rank, graph.turn(process))
@@ -53,6 +55,7 @@ pub fn Schedule.follow(edit self, graph: Graph) {
 
   for at, process in graph.requeued {
     invariant @matches_except(graph, [], graph.requeued[at..]) and @keeps_members(old self)
+    invariant @moves_once(old self, graph)
 
     @roster.update(process, graph.standing(process).rank, graph.turn(process))
   }
@@ -96,5 +99,14 @@ spec fn Schedule.keeps_members(self, before: Schedule) -> Bool {
     @roster.has(process) == before.roster.has(process)
       and @lacks(process) == before.lacks(process)
       and @reported(process) == before.reported(process)
+  }
+}
+
+// A process that has left its list has gone where the graph says, so it won't come back at the end.
+spec fn Schedule.moves_once(self, before: Schedule, graph: Graph) -> Bool {
+  @roster.keeps_order(before.roster) and every process: u32 {
+    @roster.place(process) == before.roster.place(process)
+      or (process < graph.nodes.size
+        and @roster.place(process) == list_for(graph.standing(process).rank, graph.turn(process)))
   }
 }

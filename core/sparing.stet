@@ -1,7 +1,7 @@
 // Chooses whom to end during one call for memory that spares a process. That process remains, so
 // the choice is only ever among the least important, and never falls on one of its helpers.
 
-import ./ranking { Graph, Turn }
+import ./ranking { Graph, Turn, Use }
 import ./roster { Roster, list_count, list_for }
 
 pub type Sparing {
@@ -20,12 +20,44 @@ pub fn Sparing.new(spared: u32) -> Sparing { Sparing { spared } }
 
 // Returns the first process of the lowest rank that needn't be kept.
 pub fn Sparing.next_to_end(edit self, graph: Graph, roster: Roster) -> u32? {
+  proved require follows(roster, graph) and @fits(graph) and @has_sound_marks(roster)
+
+  claim @spared == old @spared
+    and @fits(graph)
+    and @has_sound_marks(roster)
+    and @is_at_marks(roster)
+  claim if result is some(process) {
+    graph.has(process)
+      and not @is_kept(process)
+      and (every other: u32 {
+        if graph.has(other) { graph.level(process) <= graph.level(other) }
+      })
+      and @keeps_all_before(roster, roster.place(process))
+      and @is_ready_for(graph, graph.turn(process))
+  } else {
+    any lowest: u32 {
+      @is_kept(lowest) and @keeps_all_before(roster, (graph.level(lowest) + 1) * Turn.all.size)
+    }
+  }
+
   @drop_moved_marks(roster)
   lowest = graph.standing(try roster.next_to_end()).rank
-  for turn in Turn.all {
+  for at, turn in Turn.all {
+    invariant @spared == old @spared and @fits(graph)
+    invariant @has_sound_marks(roster) and @is_at_marks(roster)
+    invariant @keeps_all_before(roster, list_for(lowest, :ready) + at)
+
     list = list_for(lowest, turn)
     var next = if @marks[list] is some(mark) { roster.after(mark) } else { roster.first(list) }
     while next is some(process) {
+      invariant @spared == old @spared and @fits(graph)
+      invariant @has_sound_marks(roster) and @is_at_marks(roster)
+      invariant @keeps_all_before(roster, list)
+      invariant if next is some(ahead) { roster.place(ahead) == list }
+      invariant every other: u32 {
+        if roster.place(other) == list { @is_kept(other) or roster.is_left(next, other) }
+      }
+
       if not @keeps(graph, process, turn) { return process }
       @marks[list] = process
       next = roster.after(process)
@@ -36,6 +68,13 @@ pub fn Sparing.next_to_end(edit self, graph: Graph, roster: Roster) -> u32? {
 }
 
 fn Sparing.drop_moved_marks(edit self, roster: Roster) {
+  proved require every mark in @marks {
+    if mark is some(process) { roster.has(process) }
+  }
+
+  claim identical(self, Sparing { ..old self, marks: @marks }) and @is_at_marks(roster)
+  claim every list, mark in @marks { mark is none or mark == (old @marks)[list] }
+
   for list in 0..list_count {
     if @marks[list] is some(mark) and not roster.is_in(mark, list) { @marks[list] = none }
   }
@@ -44,18 +83,35 @@ fn Sparing.drop_moved_marks(edit self, roster: Roster) {
 // By a helper's turn, every other app of its rank has gone, so only the spared one can need it.
 fn Sparing.keeps(edit self, graph: Graph, process: u32, turn: Turn) -> Bool {
   if process == @spared { return true }
-  if turn is :ready | :dependent_app or not is_app(graph, @spared) { return false }
-  if @kept is none { @kept = with_helpers(graph, @spared) }
+  if @kept is none and is_for_helpers(turn) and is_app(graph, @spared) {
+    @kept = with_helpers(graph, @spared)
+  }
+
   @kept is some(kept) and kept.has(process)
 }
 
 // Returns an app, and what it reaches through bindings with no cap. This stops at any other app,
 // which may be ended, and whose helpers are safe until then.
 fn with_helpers(graph: Graph, app: u32) -> Set<u32> {
+  claim is_reached(graph, app, result) and is_closed(graph, result, result.size)
+
   var found = Set.of([app]), done = 0
   while done < found.size {
-    var next = graph.bindings.first_from(found.key_at(done))
+    invariant 0 <= done <= found.size
+    invariant is_reached(graph, app, found) and is_closed(graph, found, done)
+
+    client = found.key_at(done)
+    var next = graph.bindings.first_from(client)
     while next is some(binding) {
+      invariant done < found.size and found.position(client) == done
+      invariant is_reached(graph, app, found) and is_closed(graph, found, done)
+      invariant if next is some(ahead) { graph.bindings.is_from(ahead, client) }
+      invariant every other: u32 {
+        if graph.use(other) is some(use) and use.client == client and leads_to_helper(graph, use) {
+          found.has(use.service) or graph.bindings.is_left(next, other)
+        }
+      }
+
       edge = graph.bindings.edges[binding]
       if edge.cap == :focused and not is_app(graph, edge.service) { found.add(edge.service) }
       next = graph.bindings.next_from(binding)
@@ -68,3 +124,92 @@ fn with_helpers(graph: Graph, app: u32) -> Set<u32> {
 }
 
 fn is_app(graph: Graph, process: u32) -> Bool { graph.nodes[process].own_rank != :unneeded }
+
+pub fn is_for_helpers(turn: Turn) -> Bool { turn is :needed_helper | :dependent_helper }
+
+// ## Terms for the claims
+
+pub spec fn Sparing.is_kept(self, process: u32) -> Bool {
+  process == @spared or (@kept is some(kept) and kept.has(process))
+}
+
+// How many processes were found before one that's kept.
+pub spec fn Sparing.found_at(self, process: u32) -> Int { @kept?.position(process) else 0 }
+
+pub spec fn Sparing.keeps_all_before(self, roster: Roster, list: Int) -> Bool {
+  every process: u32 {
+    if roster.has(process) and roster.place(process) < list { @is_kept(process) }
+  }
+}
+
+// The helpers have been found, if there may be any in this turn.
+pub spec fn Sparing.is_ready_for(self, graph: Graph, turn: Turn) -> Bool {
+  @kept is not none or not is_for_helpers(turn) or graph.own_rank(@spared) == :unneeded
+}
+
+// The spared process exists, and any helpers that were found are just the ones that it has now.
+pub spec fn Sparing.fits(self, graph: Graph) -> Bool {
+  graph.has(@spared)
+    and if @kept is some(kept) {
+      graph.own_rank(@spared) != :unneeded
+        and is_reached(graph, @spared, kept)
+        and is_closed(graph, kept, kept.size)
+    }
+}
+
+// Each mark is kept. So is all that's ahead of it, unless it has left its list.
+pub spec fn Sparing.has_sound_marks(self, roster: Roster) -> Bool {
+  every list, mark in @marks {
+    if mark is some(last) {
+      @is_kept(last) and every ahead: u32 {
+        if roster.place(last) == list and roster.is_left(ahead, last) { @is_kept(ahead) }
+      }
+    }
+  }
+}
+
+pub spec fn Sparing.is_at_marks(self, roster: Roster) -> Bool {
+  every list, mark in @marks {
+    if mark is some(last) { roster.place(last) == list }
+  }
+}
+
+spec fn follows(roster: Roster, graph: Graph) -> Bool {
+  every process: u32 {
+    roster.has(process) == graph.has(process)
+      and if graph.has(process) {
+        roster.place(process) == list_for(graph.standing(process).rank, graph.turn(process))
+      }
+  }
+}
+
+spec fn leads_to_helper(graph: Graph, use: Use) -> Bool {
+  use.cap == :focused and graph.own_rank(use.service) == :unneeded
+}
+
+// The app is there, and each of the others is a helper of one that was found before it.
+spec fn is_reached(graph: Graph, app: u32, found: Set<u32>) -> Bool {
+  found.has(app) and every process: u32 {
+    if process != app and found.position(process) is some(at) {
+      any binding: u32 {
+        graph.use(binding) is some(use)
+          and use.service == process
+          and leads_to_helper(graph, use)
+          and found.position(use.client) is some(earlier)
+          and earlier < at
+      }
+    }
+  }
+}
+
+// The helpers of this many of those that were found have been found too.
+spec fn is_closed(graph: Graph, found: Set<u32>, done: Int) -> Bool {
+  every binding: u32 {
+    if graph.use(binding) is some(use)
+        and leads_to_helper(graph, use)
+        and found.position(use.client) is some(at)
+        and at < done {
+      found.has(use.service)
+    }
+  }
+}

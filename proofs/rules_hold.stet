@@ -115,3 +115,151 @@ proof fn first_in_roster_may_end(phone: Manager, process: ProcessId) {
     if phone.is_app(app) { helper_keeps_up(phone, app, process, links) }
   }
 }
+
+// ## Sparing
+
+spec fn Manager.can_resume(self, sparing: Sparing) -> Bool {
+  sparing.fits(@graph) and sparing.has_sound_marks(@schedule.roster)
+}
+
+// Ending a process that isn't kept changes no helper, and puts nothing ahead of a mark.
+proof fn stop_leaves_it_sound(before: Manager, after: Manager, sparing: Sparing, slot: u32) {
+  require before.can_resume(sparing), sparing.is_at_marks(before.schedule.roster)
+  require not sparing.is_kept(slot), after.schedule.roster.keeps_order(before.schedule.roster)
+  require after.graph.keeps_processes(before.graph, but: slot), not after.graph.has(slot)
+  require after.graph.drops_only_those_of(before.graph, slot)
+
+  claim after.can_resume(sparing)
+}
+
+// A helper of the lowest rank has an app of that rank, and only the spared one can still be ahead.
+proof fn first_not_kept_may_end(phone: Manager, sparing: Sparing, slot: u32) {
+  roster = phone.schedule.roster
+  process = phone.holder(slot)
+
+  require sparing.fits(phone.graph), phone.graph.has(slot), not sparing.is_kept(slot)
+  require sparing.keeps_all_before(roster, roster.place(slot))
+  require sparing.is_ready_for(phone.graph, phone.graph.turn(slot))
+
+  claim not phone.is_helper(process)
+
+  prove every app: ProcessId {
+    every links: Int {
+      if phone.is_app(app) and not phone.is_app(process) {
+        not phone.depends_on(app, process, links)
+      }
+    }
+  } by {
+    if phone.is_app(app) and not phone.is_app(process) and phone.depends_on(app, process, links) {
+      helper_keeps_up(phone, app, process, links)
+      prove is_for_helpers(phone.graph.turn(slot))
+      apps_ahead_are_spared(phone, sparing, slot)
+      helper_is_kept(phone, sparing, app, process, links, phone.level(process))
+    }
+  }
+}
+
+proof fn apps_ahead_are_spared(phone: Manager, sparing: Sparing, slot: u32) {
+  roster = phone.schedule.roster
+
+  require sparing.fits(phone.graph), phone.graph.has(slot), is_for_helpers(phone.graph.turn(slot))
+  require sparing.keeps_all_before(roster, roster.place(slot))
+
+  claim every app: ProcessId {
+    if phone.is_app(app) and phone.level(app) <= phone.graph.level(slot) {
+      app.handle.slot == sparing.spared
+    }
+  } by {
+    if phone.is_app(app) and phone.level(app) <= phone.graph.level(slot) {
+      prove phone.graph.has(app.handle.slot)
+      prove phone.graph.own_rank(app.handle.slot) != :unneeded
+      prove not is_for_helpers(phone.graph.turn(app.handle.slot))
+      prove roster.place(app.handle.slot) < roster.place(slot)
+      prove sparing.is_kept(app.handle.slot)
+    }
+  }
+}
+
+// If the spared process is the only app up to some level, the helpers there are all its own.
+proof fn helper_is_kept(
+  phone: Manager,
+  sparing: Sparing,
+  app: ProcessId,
+  helper: ProcessId,
+  links: Int,
+  level: Int,
+) {
+  require sparing.fits(phone.graph), phone.is_app(app)
+  require sparing.is_ready_for(phone.graph, :needed_helper)
+  require every other: ProcessId {
+    if phone.is_app(other) and phone.level(other) <= level { other.handle.slot == sparing.spared }
+  }
+
+  decreases max(links, 0)
+
+  claim if phone.depends_on(app, helper, links) and phone.level(helper) <= level {
+    sparing.is_kept(helper.handle.slot) and phone.is_app(phone.holder(sparing.spared))
+  }
+
+  if links > 0 {
+    prove every id: BindingId {
+      if phone.binding(id) is some(binding)
+          and binding.cap == :focused
+          and phone.depends_on(app, binding.client, links - 1)
+          and phone.level(binding.service) <= level {
+        sparing.is_kept(binding.service.handle.slot) and phone.is_app(phone.holder(sparing.spared))
+      }
+    } by {
+      if phone.binding(id) is some(binding) {
+        helper_is_kept(phone, sparing, app, binding.client, links - 1, level)
+      }
+    }
+  }
+}
+
+// Nothing is kept but the spared process and its helpers, which rank at least as high.
+proof fn all_that_is_kept_stays(phone: Manager, sparing: Sparing) {
+  spared = phone.holder(sparing.spared)
+
+  require sparing.fits(phone.graph)
+
+  claim every slot: u32 {
+    if sparing.is_kept(slot) and slot != sparing.spared {
+      phone.is_app(spared)
+        and phone.is_helper(phone.holder(slot))
+        and phone.level(phone.holder(slot)) >= phone.level(spared)
+    }
+  } by {
+    if sparing.is_kept(slot) and slot != sparing.spared {
+      spared_depends_on(phone, sparing, slot, sparing.found_at(slot))
+      helper_keeps_up(phone, spared, phone.holder(slot), sparing.found_at(slot))
+    }
+  }
+}
+
+proof fn spared_depends_on(phone: Manager, sparing: Sparing, slot: u32, links: Int) {
+  require sparing.fits(phone.graph)
+  decreases max(links, 0)
+
+  claim if sparing.is_kept(slot) and sparing.found_at(slot) <= links {
+    phone.depends_on(phone.holder(sparing.spared), phone.holder(slot), links)
+  }
+
+  if links > 0 {
+    prove every binding: u32 {
+      if phone.graph.use(binding) is some(use)
+          and use.cap == :focused
+          and sparing.is_kept(use.client)
+          and sparing.found_at(use.client) < links {
+        phone.depends_on(phone.holder(sparing.spared), phone.holder(use.service), links)
+      }
+    } by {
+      if phone.graph.use(binding) is some(use) {
+        spared_depends_on(phone, sparing, use.client, links - 1)
+        id = BindingId { handle: phone.binding_slots.holder(binding) }
+        (client, service) = (phone.holder(use.client), phone.holder(use.service))
+        prove phone.binding(id) == Binding { client, service, cap: use.cap }
+      }
+    }
+  }
+}
