@@ -8,6 +8,7 @@ part rules, proofs/rules_hold
 import ./core/holds { Holds, Terms }
 import ./core/ranking { Graph }
 import ./core/ranks
+import ./core/roster { Roster }
 import ./core/schedule { Schedule }
 import ./core/slots { Handle, Slots, put }
 import ./core/sparing { Sparing, is_for_helpers }
@@ -246,7 +247,11 @@ pub fn Manager.stop(edit self, process: ProcessId) -> ignorable Bool {
 
   @recomputed += @graph.touched.size
   @schedule.follow(@graph)
+  spec followed = @schedule.roster
   @schedule.remove(slot)
+
+  // A removal moves nobody else, so the two steps together keep the order.
+  proof order_is_kept_by_both(old @schedule.roster, followed, @schedule.roster, slot)
   @process_slots.release(slot)
   true
 }

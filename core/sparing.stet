@@ -97,7 +97,7 @@ fn with_helpers(graph: Graph, app: u32) -> Set<u32> {
 
   var found = Set.of([app]), done = 0
   while done < found.size {
-    invariant 0 <= done <= found.size
+    // Only helpers have been found, and the bindings of those that are done lead to no more.
     invariant is_reached(graph, app, found) and is_closed(graph, found, done)
 
     client = found.key_at(done)

@@ -122,6 +122,15 @@ spec fn Manager.can_resume(self, sparing: Sparing) -> Bool {
   sparing.fits(@graph) and sparing.has_sound_marks(@schedule.roster)
 }
 
+proof fn order_is_kept_by_both(first: Roster, second: Roster, third: Roster, removed: u32) {
+  require second.keeps_order(first), third.keeps_order(second), not third.has(removed)
+  require every other: u32 {
+    other == removed or third.place(other) == second.place(other)
+  }
+
+  claim third.keeps_order(first)
+}
+
 // Ending a process that isn't kept changes no helper, and puts nothing ahead of a mark.
 proof fn stop_leaves_it_sound(before: Manager, after: Manager, sparing: Sparing, slot: u32) {
   require before.can_resume(sparing), sparing.is_at_marks(before.schedule.roster)
@@ -152,7 +161,6 @@ proof fn first_not_kept_may_end(phone: Manager, sparing: Sparing, slot: u32) {
   } by {
     if phone.is_app(app) and not phone.is_app(process) and phone.depends_on(app, process, links) {
       helper_keeps_up(phone, app, process, links)
-      prove is_for_helpers(phone.graph.turn(slot))
       apps_ahead_are_spared(phone, sparing, slot)
       helper_is_kept(phone, sparing, app, process, links, phone.level(process))
     }
