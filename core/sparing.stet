@@ -1,7 +1,6 @@
 // Chooses whom to end during one call for memory that spares a process. That process remains, so
 // the choice is only ever among the least important, and never falls on one of its helpers.
 
-import hint
 import ./ranking { Graph, Turn, Use }
 import ./roster { Roster, list_count, list_for }
 
@@ -41,7 +40,6 @@ pub fn Sparing.next_to_end(edit self, graph: Graph, roster: Roster) -> u32? {
     }
   }
 
-  hint.no_inline()  // Otherwise this slows the calls that spare nothing.
   @drop_moved_marks(roster)
   lowest = graph.standing(try roster.next_to_end()).rank
   for at, turn in Turn.all {
