@@ -187,19 +187,24 @@ spec fn leads_to_helper(graph: Graph, use: Use) -> Bool {
   use.cap == :focused and graph.own_rank(use.service) == :unneeded
 }
 
-// The app is there, and each of the others is a helper of one that was found before it.
+// The app is there, and each of the others is a helper of one that was found before it. That
+// none of those is an app follows, but an importer's proof can't find it unless it's stated.
 spec fn is_reached(graph: Graph, app: u32, found: Set<u32>) -> Bool {
-  found.has(app) and every process: u32 {
-    if process != app and found.position(process) is some(at) {
-      any binding: u32 {
-        graph.use(binding) is some(use)
-          and use.service == process
-          and leads_to_helper(graph, use)
-          and found.position(use.client) is some(earlier)
-          and earlier < at
+  found.has(app)
+    and (every process: u32 {
+      if process != app and found.has(process) { graph.own_rank(process) == :unneeded }
+    })
+    and every process: u32 {
+      if process != app and found.position(process) is some(at) {
+        any binding: u32 {
+          graph.use(binding) is some(use)
+            and use.service == process
+            and leads_to_helper(graph, use)
+            and found.position(use.client) is some(earlier)
+            and earlier < at
+        }
       }
     }
-  }
 }
 
 // The helpers of this many of those that were found have been found too.
