@@ -109,6 +109,7 @@ pub fn Holds.all_of(self, process: u32) -> List<Int> {
   claim every serial: Int { result.has(serial) == @is_of(serial, process) }
   claim result.is_sorted()
 
+  if @by_process.is_empty() { return [] }
   own = @by_process.iter().at_least(key_before(process)).less_than(key_before(Int(process) + 1))
   prove every entry in own.entries() { @is_of(entry.key.3, process) }
   prove every serial: Int {
