@@ -51,11 +51,30 @@ A binding passes its client's rank, or its cap if that's lower. A process has th
 | `chain(process)`, `explain(process)` | Give the chain that justifies its rank, as data or in words. |
 | `members(placement)` | List a run queue, or the frozen processes. |
 | `take_changes()` | List whom to move, freeze or thaw since the last call. |
-| `next_to_end()`, `reclaim(wanted, up_to)` | Name or end the least important. By default `reclaim` stops after `:perceptible`, so check its `shortfall`. |
+| `next_to_end()`, `reclaim(wanted, up_to, sparing)` | Name or end the least important. `sparing` is optional, and names a process that this call won't end. By default `reclaim` stops after `:perceptible`, so check its `shortfall`. |
 
 An app, which is any process that's held or isn't hidden, is ended before the hidden helpers that it reaches through bindings with no cap, unless they're held themselves. NOTES.md gives the whole order among equals.
 
 Given an id that's gone, `stop`, `unbind` and `release` return false, and a call that needs the process fails with `NoSuchProcess`. Nothing ties an id to its Manager, so one from another Manager may name the wrong process, binding or hold.
+
+## Sparing a process
+When you ask for memory, you can name the process that it's for.
+
+```stet
+var phone = Manager()
+backup = phone.start("backup", :working, memory: 100)
+_ = phone.start("sync", :working, memory: 50)
+_ = phone.start("game", memory: 600)
+
+reclaimed = phone.reclaim(650, sparing: backup)
+for ended in reclaimed.ended { Console.print("end {ended.name}") }  // end game, and then end sync
+```
+
+That call passes over the spared process, and ends the others in the usual order. The process gains no rank and keeps its place, so a later call may end it, and `next_to_end` may still name it. Naming one that's gone is the same as naming none.
+
+The spared process remains, so the usual rules still count it. Check the `shortfall`, since either of these can cause one:
+- Nothing that's more important is ended, whatever `up_to` is. Sparing the backup never costs the user their music, and sparing a frozen process ends only frozen ones.
+- If it's an app, the hidden helpers that have to outlast it are passed over too.
 
 ## Holds
 A hold lets an app finish something off screen. Until its end, it counts like a visibility that earns its rank.
@@ -80,7 +99,7 @@ for hold in phone.advance_to(30_000) { Console.print("{hold.reason} ran out") } 
 | `advance_to(time)` | Move the clock, and list the holds that ran out, by their end and then in the order taken. One that's taken at 100 for 50 is gone at 150. An earlier time fails with `EarlierTime`. |
 | `set_grace_period(period)` | From now on, give a process that becomes hidden a `:background` hold for this long, with the reason "grace". Hiding it again doesn't renew that, and any other visibility removes it unreported. The default, 0, is none. |
 
-A hold counts from `now`, so move the clock before you take one or hide an app. Memory pressure goes by rank, so by default it spares a `:visible` hold, and may end a lower one. Stopping or ending a process removes its holds, which are never reported as run out. `reclaim` lists them in each ended process's `cut_short`.
+A hold counts from `now`, so move the clock before you take one or hide an app. Memory pressure goes by rank, so by default it leaves a `:visible` hold, and may end a lower one. Stopping or ending a process removes its holds, which are never reported as run out. `reclaim` lists them in each ended process's `cut_short`.
 
 Times and durations are whole milliseconds. The clock's limit is `last_time`, which is 2^63 - 1, or 292 million years. A hold or grace that would end later ends then. At that very time there's no grace, and `take_hold` fails with `HoldRefused.no_time_left`.
 
@@ -90,6 +109,8 @@ A change recomputes only the processes whose rank it raises or whose chain ran t
 It usually stops early at a service that has another client which passes the same rank by a chain that's no longer. If the others' chains are all longer, everything whose chain ran through the service is recomputed, though no rank changes. So a run of changes, or one `reclaim`, can take quadratic time. If each app has a helper that binds the previous app's helper, ending 1,000 apps takes 0.04 s, and ending 10,000 takes 4 s.
 
 Taking, releasing or running out a hold is one such change, plus a search in sorted indexes, so moving the clock never goes through the holds that are waiting. A move costs the sum of its holds' changes, and so can be quadratic too. If 10,000 held apps bind each other in a line, and their holds run out from its far end, one move past them all takes 4 s.
+
+Passing over a spared process takes constant time, so a million calls that each end one other take 0.3 s. If a call runs out of others and reaches the turn of a spared app's helpers, it goes through those helpers and their bindings, which takes 0.2 s for a million. Each such call does that again, so 10,000 of them past 10,000 helpers take 6 s.
 
 These times are from one run of bench/main.stet at each size.
 
@@ -110,7 +131,8 @@ These are proved of the calls above, for any Manager and after any sequence of c
 - **The clock.** No hold is in force at or after its end. `advance_to` refuses only an earlier time, and removes and reports just the holds that are due, in order. `next_hold_end` is the soonest end. If every process is hidden, all are frozen once the last hold has run out.
 - **Grace.** A process gets it just when it becomes hidden, for the period that's set then. Showing it removes that hold and no other.
 - **Cycles.** However a group of processes bind each other, none ranks higher than their own visibilities and holds and their outside clients allow. A hidden group with no holds whose outside clients have left is frozen.
-- **Ending.** Each process that `reclaim` ends is a least important one at that moment, and is no higher than `up_to`. `next_to_end` names such a process too, if there are any processes. `reclaim` reports just the processes that it ended, each with just its holds in the order taken, and falls short only if all that's left outranks `up_to`. It stops once enough is free, and its shortfall is exact.
+- **Ending.** Each process that `reclaim` ends is a least important one at that moment, and is no higher than `up_to`. `next_to_end` names such a process too, if there are any processes. `reclaim` reports just the processes that it ended, each with just its holds in the order taken, and with nothing spared, falls short only if all that's left outranks `up_to`. It stops once enough is free, and its shortfall is exact.
+- **Sparing.** `reclaim` never ends or reports the process that it spares, or changes its visibility or holds. The other rules here still hold. It falls short only if each process that's left is the spared one, outranks that or `up_to`, or is a hidden helper while the spared one is an app.
 - **Names and sizes.** `name` and `reclaim` give the name that a process was started with, and `reclaim` counts and reports the size that it was last given.
 - **Helpers.** An app, such as a held process, isn't frozen. Whatever it reaches through bindings with no cap ranks at least as high, and isn't frozen either. If that's hidden and not held, `reclaim` doesn't end it and `next_to_end` doesn't name it.
 - **Chains.** `chain` starts at a process that has its rank by its own visibility or by the hold that it names, follows bindings that exist, and passes exactly the rank of each process along it. A process's own visibility is its chain if that's enough, and otherwise one of its holds is, if that's enough: the one that ends last, and then the first taken.
@@ -120,8 +142,8 @@ These are proved of the calls above, for any Manager and after any sequence of c
 The proofs cover calls that return. Only `chain` is proved to end, and indexes and arithmetic that the compiler can't prove safe are checked at run time. The claims read the two tables in core/ranks.stet, so which rank a visibility earns, and which queue a running process gets, are only tested.
 
 These are only tested too:
-- That a change recomputes only what it affects. Generated runs check which processes are recomputed, and how often (core/ranking.tests). test/large.stet would never finish if a small change looked at a million processes, nor test/many_holds.stet if one went through a million holds, and test/crowds.stet fails if handing a service from one app to another keeps looking through its other clients.
-- The order of ending among equals, which each step of generated runs compares with a plain version (tests/order.tests).
+- That a change recomputes only what it affects. Generated runs check which processes are recomputed, and how often (core/ranking.tests). test/large.stet would never finish if a small change looked at a million processes, nor test/many_holds.stet if one went through a million holds, nor test/sparing.stet if each ending went through a spared app's helpers, and test/crowds.stet fails if handing a service from one app to another keeps looking through its other clients.
+- The order of ending among equals, which each step of generated runs compares with a plain version (tests/order.tests). That includes the order when a process is spared or one that's gone is named, and that whatever is passed over keeps its place.
 - That one long move leaves the same chains, changes and order of ending as many short ones (tests/clock.tests).
 - The order of `members`, that it and `take_changes` list nobody twice, the order of the processes and their ranks in `reclaim`'s report, that it lists no hold twice, and the words of `explain`.
 
