@@ -231,7 +231,6 @@ pub fn Manager.stop(edit self, process: ProcessId) -> ignorable Bool {
   @holds.remove_all_of(slot)
   @graph.remove_process(slot)
   for at, binding in @graph.dropped {
-    invariant @binding_slots.issued == old @binding_slots.issued
     invariant every other: u32 {
       @binding_slots.is_used(other)
         == ((old @binding_slots).is_used(other) and not @graph.dropped[..at].has(other))

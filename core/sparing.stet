@@ -43,14 +43,12 @@ pub fn Sparing.next_to_end(edit self, graph: Graph, roster: Roster) -> u32? {
   @drop_moved_marks(roster)
   lowest = graph.standing(try roster.next_to_end()).rank
   for at, turn in Turn.all {
-    invariant @spared == old @spared and @fits(graph)
     invariant @has_sound_marks(roster) and @is_at_marks(roster)
     invariant @keeps_all_before(roster, list_for(lowest, :ready) + at)
 
     list = list_for(lowest, turn)
     var next = if @marks[list] is some(mark) { roster.after(mark) } else { roster.first(list) }
     while next is some(process) {
-      invariant @spared == old @spared and @fits(graph)
       invariant @has_sound_marks(roster) and @is_at_marks(roster)
       invariant @keeps_all_before(roster, list)
       invariant if next is some(ahead) { roster.place(ahead) == list }

@@ -177,14 +177,6 @@ proof fn apps_ahead_are_spared(phone: Manager, sparing: Sparing, slot: u32) {
     if phone.is_app(app) and phone.level(app) <= phone.graph.level(slot) {
       app.handle.slot == sparing.spared
     }
-  } by {
-    if phone.is_app(app) and phone.level(app) <= phone.graph.level(slot) {
-      prove phone.graph.has(app.handle.slot)
-      prove phone.graph.own_rank(app.handle.slot) != :unneeded
-      prove not is_for_helpers(phone.graph.turn(app.handle.slot))
-      prove roster.place(app.handle.slot) < roster.place(slot)
-      prove sparing.is_kept(app.handle.slot)
-    }
   }
 }
 
