@@ -129,17 +129,22 @@ These are proved of the calls above, for any Manager and after any sequence of c
 - **Ranks.** `rank` gives exactly what a full recalculation from the visibilities, bindings and holds in force would. `start`, `stop`, `set_visibility`, `bind` and `unbind` change just the visibilities and bindings that they say, and fail only if they're given a process that doesn't exist. The calls for holds change no visibility or binding.
 - **Holds.** `take_hold` gives the rank and end described above, and is refused in just those cases, with nothing changed. No call renews or raises a hold, gives one to a process that was already hidden, or gives one a higher rank than its process's visibility had earned. A hold goes only when it's released or runs out, when its process goes, or, if it's grace, when its process is shown.
 - **The clock.** No hold is in force at or after its end. `advance_to` refuses only an earlier time, and removes and reports just the holds that are due, in order. `next_hold_end` is the soonest end. If every process is hidden, all are frozen once the last hold has run out.
-- **Grace.** A process gets it just when it becomes hidden, for the period that's set then. Showing it removes that hold and no other.
+- **Grace.** A process gets it just when it becomes hidden, for the period that's set then. Any other visibility removes that hold and no other.
 - **Cycles.** However a group of processes bind each other, none ranks higher than their own visibilities and holds and their outside clients allow. A hidden group with no holds whose outside clients have left is frozen.
-- **Ending.** Each process that `reclaim` ends is a least important one at that moment, and is no higher than `up_to`. `next_to_end` names such a process too, if there are any processes. `reclaim` reports just the processes that it ended, each with just its holds in the order taken, and with nothing spared, falls short only if all that's left outranks `up_to`. It stops once enough is free, and its shortfall is exact.
-- **Sparing.** `reclaim` never ends or reports the process that it spares, or changes its visibility or holds. The other rules here still hold. It falls short only if each process that's left is the spared one, outranks that or `up_to`, or is a hidden helper while the spared one is an app.
+- **Ending.** Each process that `reclaim` ends is a least important one at that moment, and is no higher than `up_to`. It stops once enough is free. With nothing spared, it falls short only if all that's left outranks `up_to`. `next_to_end` names a least important process, however high its rank, unless there are no processes.
+- **The report.** `reclaim` lists just the processes that it ended, each with just its holds in the order taken. Its shortfall is exact.
+- **Sparing.** `reclaim` never ends the process that it spares, or changes its visibility or holds. It can still end that process's clients, so the spared process may lose its rank and be frozen. The other rules here still hold. The call falls short only if nothing else may be ended: each other process that's left outranks `up_to`, outranks the spared one, or is a hidden helper that has to outlast it.
 - **Names and sizes.** `name` and `reclaim` give the name that a process was started with, and `reclaim` counts and reports the size that it was last given.
-- **Helpers.** An app, such as a held process, isn't frozen. Whatever it reaches through bindings with no cap ranks at least as high, and isn't frozen either. If that's hidden and not held, `reclaim` doesn't end it and `next_to_end` doesn't name it.
+- **Helpers.** An app, such as a held process, isn't frozen. Whatever it reaches through bindings with no cap ranks at least as high, and isn't frozen either. While the app lives, `reclaim` doesn't end such a helper and `next_to_end` doesn't name it, provided that the helper is hidden and has no hold, not even grace. One call may end the app and then its helpers.
 - **Chains.** `chain` starts at a process that has its rank by its own visibility or by the hold that it names, follows bindings that exist, and passes exactly the rank of each process along it. A process's own visibility is its chain if that's enough, and otherwise one of its holds is, if that's enough: the one that ends last, and then the first taken.
-- **Queues.** `placement` and `members` agree with the ranks. `take_changes` lists every process whose placement differs from the one last reported, with both placements, and no other. Only the rank `:unneeded` is frozen, and a higher rank never earns a worse queue.
-- **Ids.** A new id has never been issued before, and one that's gone never comes back.
+- **Queues.** `placement` and `members` agree with the ranks. `take_changes` lists just the processes that still exist and whose placement differs from the one last reported, with both placements. Only the rank `:unneeded` is frozen, and a higher rank never earns a worse queue.
+- **Ids.** A Manager never issues the same id twice, and one that's gone never comes back.
 
-The proofs cover calls that return. Only `chain` is proved to end, and indexes and arithmetic that the compiler can't prove safe are checked at run time. The claims read the two tables in core/ranks.stet, so which rank a visibility earns, and which queue a running process gets, are only tested.
+The proofs cover calls that return. Only `chain` is proved to end, and indexes and arithmetic that the compiler can't prove safe are checked at run time.
+
+The proofs take the policy as given, so these choices are only tested:
+- Which rank a visibility earns, and which queue a running process gets (core/ranks.stet).
+- What an argument is if you leave it out: that `bind` has no cap, that `take_hold` asks for `:visible`, and that `reclaim` stops after `:perceptible`. So it's proved that `reclaim` keeps to its limit, but only tested that the default limit protects what's on screen.
 
 These are only tested too:
 - That a change recomputes only what it affects. Generated runs check which processes are recomputed, and how often (core/ranking.tests). test/large.stet would never finish if a small change looked at a million processes, nor test/many_holds.stet if one went through a million holds, nor test/sparing.stet if each ending went through a spared app's helpers, and test/crowds.stet fails if handing a service from one app to another keeps looking through its other clients.
