@@ -72,3 +72,34 @@ test "a huge grace period ends at the clock's last time, and a negative one is r
   phone.set_visibility(notes, :hidden)
   expect phone.placement(notes) == :frozen
 }
+
+fn with_grace() -> Manager {
+  var phone = Manager()
+  phone.set_grace_period(5000)
+  phone
+}
+
+test "an app that was just hidden is ended before a backup" {
+  var phone = with_grace()
+  _ = phone.start("backup", :working, memory: 100)
+  game = phone.start("game", :focused, memory: 600)
+  news = phone.start("news", :visible, memory: 50)
+  phone.set_visibility(game, :hidden)
+  phone.set_visibility(news, :hidden)
+  expect phone.next_to_end() == game
+
+  ended = phone.reclaim(500).ended
+  expect ended.map(each => each.process) == [game]
+  expect ended[0].cut_short.map(hold => hold.reason) == ["grace"]
+  expect phone.placement(news) == :low_queue and phone.next_to_end() == news
+}
+
+test "an app is only in grace once its other hold has gone" {
+  var phone = with_grace()
+  backup = phone.start("backup", :working, memory: 100)
+  mail = phone.start("mail", :visible, memory: 20)
+  phone.take_hold(mail, "send", 500, :background)
+  phone.set_visibility(mail, :hidden)
+  expect phone.next_to_end() == backup
+  expect phone.advance_to(500).size == 1 and phone.next_to_end() == mail
+}
