@@ -205,6 +205,7 @@ fn Trial.reclaim(edit self, wanted: Size, up_to: Rank, spared: ProcessId?) {
       or process.visibility == :focused
       or (@model.is_app(ended.process) and spared == replay.chain(ended.process).source)
     expect not @model.helpers().has(ended.process)
+    @check_that_no_work_is_lost_to_grace(ended.process, spared)
     freed += process.memory
     expect @order.is_first(ended.process, among: @model.endable(spared))
     if not @model.processes.any((id, _) => spared == id) {
@@ -223,6 +224,15 @@ fn Trial.reclaim(edit self, wanted: Size, up_to: Rank, spared: ProcessId?) {
   // Whatever was passed over has kept its place.
   expect @phone.next_to_end() == replay.next_to_end()
   expect Placement.all.all(placement => @phone.members(placement) == replay.members(placement))
+}
+
+// Nothing else that runs is ended while a process that nobody binds has only grace to keep it.
+fn Trial.check_that_no_work_is_lost_to_grace(self, ended: ProcessId, spared: ProcessId?) {
+  if @model.is_in_grace(ended) or @model.levels()[ended] == 0 { return }
+  for id, _ in @model.processes {
+    is_bound = @model.bindings.any((_, binding) => binding.service == id)
+    expect is_bound or spared == id or not @model.is_in_grace(id)
+  }
 }
 
 fn Trial.take_changes(edit self) {
@@ -360,12 +370,12 @@ test "a long run with holds agrees with a full recalculation" (seed: u32) {
 }
 
 // A focused app caps many services at one rank, which gives ties and cycles of every kind there.
-fn tied_trial(edit rng: random.Rng) -> Trial {
+fn tied_trial(edit rng: random.Rng, grace_period: Size = 0) -> Trial {
   var trial = Trial {}
   tied = Visibility.all[rng.between(1, 3)]
   visibilities = [Visibility.hidden, :hidden, :hidden, :working, tied]
   count = rng.between(3, 10)
-  trial.run([:start(:focused)])
+  trial.run([:set_grace_period(grace_period), :start(:focused)])
   trial.run(List.filled(count, Step.start(:hidden)))
   for _ in 0..5 * count {
     service = u8(rng.between(1, count))
@@ -388,10 +398,7 @@ test "equals are ended in order, and never before an app that depends on them" (
   while not trial.model.processes.is_empty() { trial.run([:reclaim(255, :focused)]) }
 }
 
-test "whichever of those is spared, the others go in order for as long as they may" (seed: u32) {
-  set_time_limit(120s)
-  var rng = random.new(seed)
-  tied = tied_trial(edit rng)
+fn spare_each(tied: Trial) {
   for pick, spared in tied.process_ids {
     var in_steps = copy tied, at_once = copy tied
     for _ in 0..4 { in_steps.run([:reclaim_sparing(255, :focused, u8(pick))]) }
@@ -399,6 +406,26 @@ test "whichever of those is spared, the others go in order for as long as they m
     at_once.compare()
     expect at_once.phone.has(spared) and at_once.model == in_steps.model
   }
+}
+
+test "whichever of those is spared, the others go in order for as long as they may" (seed: u32) {
+  set_time_limit(120s)
+  var rng = random.new(seed)
+  spare_each(tied_trial(edit rng))
+}
+
+test "equals go in order when some are in grace, and some have other holds too" (seed: u32) {
+  set_time_limit(120s)
+  var rng = random.new(seed), trial = tied_trial(edit rng, grace_period: 5)
+  for _ in 0..rng.between(0, 6) {
+    pick = u8(rng.between(1, trial.process_ids.size - 1))
+    trial.run([:show(pick, :working)])
+    if rng.chance(0.3) { trial.run([:hold(pick, rng.between(1, 8), :background)]) }
+    trial.run([:show(pick, :hidden), :advance_by(rng.between(0, 1))])
+  }
+
+  spare_each(trial)
+  while not trial.model.processes.is_empty() { trial.run([:reclaim(255, :focused)]) }
 }
 
 test "every graph of three processes and two kinds of binding agrees as its apps come and go" {

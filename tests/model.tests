@@ -76,6 +76,13 @@ pub fn Model.is_app(self, process: ProcessId) -> Bool {
   @processes[process].visibility != :hidden or not @holds_of(process).is_empty()
 }
 
+// It's hidden, and grace is its only hold.
+pub fn Model.is_in_grace(self, process: ProcessId) -> Bool {
+  @processes[process].visibility == :hidden
+    and @holds_of(process) is [hold]
+    and @graces.has(hold.id)
+}
+
 // The hold that explains a process's rank, if its visibility isn't enough for that and one is.
 pub fn Model.explaining_hold(self, process: ProcessId, rank_level: Int) -> Hold? {
   if own_level(@processes[process].visibility) >= rank_level { return none }

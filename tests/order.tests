@@ -3,7 +3,7 @@ import importance { Chain, Manager, ProcessId }
 import ./model { Model, level }
 
 // In the order that they go. A process that waits only goes if no other may.
-type Wait = not_waiting | waiting_app | waiting_at_cap | waiting_helper
+type Wait = in_grace | not_waiting | waiting_app | waiting_at_cap | waiting_helper
 
 data State { level: Int, wait: Wait }
 data Spell { state: State, since: Int }
@@ -40,6 +40,7 @@ fn place(spell: Spell) -> (Int, Int, Int) {
 fn wait_of(process: ProcessId, chain: Chain, model: Model, levels: Map<ProcessId, Int>) -> Wait {
   along = [levels[chain.source]] + chain.links.map(link => level(link.rank))
   follows_an_equal = along.size > 1 and along[along.size - 2] == levels[process]
+  if model.is_in_grace(process) and levels[process] == level(:background) { return :in_grace }
   if model.is_app(process) {
     return if follows_an_equal { :waiting_app } else { :not_waiting }
   }
