@@ -18,8 +18,9 @@
 
 ## Other rules
 - "Affected" in rule 6 means that the process's rank rises, or that its chain ran through what changed: the binding that was removed, the process that was stopped, was given a visibility, or gained or lost a hold, or a process whose rank rises. Such a process may be recomputed and end up with the rank that it had.
-- For the order of ending, a held process is an app and isn't hidden, even if its only hold is its grace.
+- For the order of ending, a held process is an app and isn't hidden. A process is "in grace" if it's hidden and grace is its only hold.
 - A process waits to be ended while its chain comes from a client of the same rank. A hidden one also waits while another process that isn't frozen binds it with no cap. Of the processes at the lowest rank that aren't waiting, the one that has been in that state longest goes first, whatever its size.
+- Among `background` processes that aren't waiting, those in grace go before the others, beginning with the one that has been in that state longest. At a higher rank, which comes through a binding, grace doesn't bring a process forward.
 - If all of them are waiting, which takes a cycle or a spared process, an app goes first, or else a hidden process whose rank comes straight through a cap, or else any other. Again it's the one that has been in that state longest.
 - Sparing gives a process no rank. If a call ends the client that the spared process had its rank from, it falls as usual, and from then on the call ends nothing above its new rank.
 - Sparing protects only the helpers that rule 4 does. So a service can still be ended if it's an app itself, if the spared app binds it with a cap, or if the spared process is hidden and not held. Helpers that are passed over keep their places in the order.

@@ -141,6 +141,13 @@ pub type Manager {
         and @holds.gives(slot, details.visibility.rank, own_rank)
     }
   }
+  // It also knows who is in grace.
+  claim every slot: u32 {
+    if @graph.has(slot) and @processes.get(slot) is some(details) {
+      @graph.is_in_grace(slot)
+        == (details.grace is some(grace) and @holds.is_only_of(grace.serial, slot))
+    }
+  }
   // No hold outlives its end or its process, or is above :visible.
   claim every serial: Int {
     if @holds.get(serial) is some(terms) {
@@ -150,14 +157,16 @@ pub type Manager {
         and terms.rank != :focused
     }
   }
-  // Only a hidden process has grace, and it's never another's hold.
+  // Only a hidden process has grace, and it's a :background hold of its own.
   claim every slot: u32 {
     if @process_slots.is_used(slot)
         and @processes.get(slot) is some(details)
         and details.grace is some(grace) {
       details.visibility == :hidden
         and grace.serial <= @holds.issued
-        and (@holds.get(grace.serial) is none or @holds.is_of(grace.serial, slot))
+        and if @holds.get(grace.serial) is some(terms) {
+          terms.process == slot and terms.rank == :background
+        }
     }
   }
   // No call renews or raises a hold, or gives one to a process that was hidden.
@@ -290,7 +299,7 @@ pub fn Manager.set_visibility(edit self, process: ProcessId, visibility: Visibil
   }
 
   details.visibility = visibility
-  @graph.set_own_rank(slot, @holds.own_rank(slot, visibility.rank))
+  update_own_rank(edit @graph, slot, @processes[slot], @holds)
   @recomputed += @graph.touched.size
   @schedule.follow(@graph)
 }
@@ -393,7 +402,7 @@ pub fn Manager.take_hold(
   end = end_after(@now, duration) else fail HoldRefused.no_time_left
 
   serial = @holds.add(Terms { process: slot, reason, rank: granted, end })
-  @graph.set_own_rank(slot, @holds.own_rank(slot, earned))
+  update_own_rank(edit @graph, slot, @processes[slot], @holds)
   @recomputed += @graph.touched.size
   @schedule.follow(@graph)
   HoldId { serial }
@@ -407,7 +416,7 @@ pub fn Manager.release(edit self, id: HoldId) -> ignorable Bool {
 
   terms = @holds.remove(id.serial) else return false
   slot = terms.process
-  @graph.set_own_rank(slot, @holds.own_rank(slot, @processes[slot].visibility.rank))
+  update_own_rank(edit @graph, slot, @processes[slot], @holds)
   @recomputed += @graph.touched.size
   @schedule.follow(@graph)
   true
@@ -699,6 +708,15 @@ pub fn Manager.explain(self, process: ProcessId) -> Text fails NoSuchProcess {
   }
 
   text
+}
+
+// Tells the graph what a process's visibility and holds now give it.
+inline fn update_own_rank(edit graph: Graph, slot: u32, details: Process, holds: Holds) {
+  if details.grace is some(grace) and holds.only_of(slot) == grace.serial {
+    graph.set_own_rank(slot, :background, is_in_grace: true)
+  } else {
+    graph.set_own_rank(slot, holds.own_rank(slot, details.visibility.rank), is_in_grace: false)
+  }
 }
 
 // Returns the end of a hold that's taken now, or none if it wouldn't last at all.

@@ -104,6 +104,15 @@ pub fn Holds.strongest_of(self, process: u32) -> Int? {
   if holder == process { serial } else { none }
 }
 
+// Returns a process's hold if it has just one.
+pub fn Holds.only_of(self, process: u32) -> Int? {
+  claim every serial: Int { (result == serial) == @is_only_of(serial, process) }
+
+  var walk = @by_process.iter().at_least(key_before(process))
+  (holder, _, _, serial) = (try walk.next()).key
+  if holder == process and walk.next()?.key.0 != process { serial } else { none }
+}
+
 // Returns a process's holds in the order taken.
 pub fn Holds.all_of(self, process: u32) -> List<Int> {
   claim every serial: Int { result.has(serial) == @is_of(serial, process) }
@@ -144,6 +153,10 @@ pub fn Holds.own_rank(self, process: u32, earned: Rank) -> Rank {
 // Whether a hold is in force, and is this process's.
 pub spec fn Holds.is_of(self, serial: Int, process: u32) -> Bool {
   @get(serial) is some(terms) and terms.process == process
+}
+
+pub spec fn Holds.is_only_of(self, serial: Int, process: u32) -> Bool {
+  @is_of(serial, process) and every other: Int { other == serial or not @is_of(other, process) }
 }
 
 // This rank is the highest of what a process's visibility earns and the ranks of its holds.

@@ -32,12 +32,15 @@ pub fn Standing.is_stronger_than(self, other: Standing) -> Bool {
   if @rank == other.rank { @depth < other.depth } else { @rank.outranks(other.rank) }
 }
 
-pub data Node { own_rank: Rank, standing: Standing }
+// A process is in grace if it's hidden and grace is its only hold. That only affects its turn.
+pub data Node { own_rank: Rank, is_in_grace: Bool = false, standing: Standing }
 
 // Processes of one rank are ended in this order. An app is any process whose own rank is above
 // :unneeded, and all the apps come before any helper that one of them may be using.
 pub type Turn =
-  // It waits for nobody.
+  // It's in grace, ranks :background and waits for nobody.
+  | ready_in_grace
+  // Any other that waits for nobody.
   | ready
   // An app whose rank comes from a client of the same rank.
   | dependent_app
@@ -86,7 +89,8 @@ pub fn Graph.new() -> Graph {
 pub fn Graph.standing(self, process: u32) -> Standing { @nodes[process].standing }
 
 pub fn Graph.turn(self, process: u32) -> Turn {
-  Node { own_rank, standing } = @nodes[process]
+  Node { own_rank, is_in_grace, standing } = @nodes[process]
+  if is_in_grace and standing.rank == :background { return :ready_in_grace }
   if standing.support is none { return :ready }
   if own_rank != :unneeded {
     return if standing.depth > 0 { :dependent_app } else { :ready }
@@ -128,14 +132,16 @@ pub fn Graph.add_binding(edit self, binding: u32, client: u32, service: u32, cap
   @spread()
 }
 
-pub fn Graph.set_own_rank(edit self, process: u32, own_rank: Rank) {
+pub fn Graph.set_own_rank(edit self, process: u32, own_rank: Rank, is_in_grace: Bool) {
   proved require @is_at_rest() and @has(process)
 
   claim @is_at_rest() and @lists_moves(old self) and @own_rank(process) == own_rank
+  claim @is_in_grace(process) == is_in_grace
   claim @keeps_bindings(old self, but: none) and @keeps_processes(old self, but: process)
 
   @begin_change()
   @nodes[process].own_rank = own_rank
+  @nodes[process].is_in_grace = is_in_grace
   @requeued.push(process)
   current = @standing(process)
   if own_rank.outranks(current.rank) {
@@ -506,6 +512,10 @@ pub spec fn Graph.own_rank(self, process: Int) -> Rank? {
   if @has(process) { @nodes.get(process)?.own_rank } else { none }
 }
 
+pub spec fn Graph.is_in_grace(self, process: Int) -> Bool {
+  @has(process) and @nodes.get(process)?.is_in_grace == true
+}
+
 // This is none if there's no such binding.
 pub spec fn Graph.use(self, binding: Int) -> Use? {
   edge = @bindings.edges.get(binding) else return none
@@ -518,7 +528,9 @@ pub spec fn Graph.use(self, binding: Int) -> Use? {
 
 pub spec fn Graph.keeps_processes(self, before: Graph, but: u32?) -> Bool {
   every process: u32 {
-    but == process or @own_rank(process) == before.own_rank(process)
+    but == process
+      or (@own_rank(process) == before.own_rank(process)
+        and @is_in_grace(process) == before.is_in_grace(process))
   }
 }
 
@@ -569,7 +581,7 @@ pub spec fn Graph.is_honored(self, edge: Edge) -> Bool {
 
 // The process has its own rank, or else just what a binding from a stronger process passes it.
 pub spec fn Graph.is_justified(self, process: Int) -> Bool {
-  Node { own_rank, standing } = @nodes.get(process) else return false
+  Node { own_rank, standing, .. } = @nodes.get(process) else return false
   support = standing.support else return standing.rank == own_rank and standing.depth == 0
   edge = @bindings.edges.get(support) else return false
   client = @nodes.get(edge.client) else return false

@@ -22,7 +22,7 @@ test "every change leaves the graph settled" (seed: u32) {
   for binding in 0..rng.between(4, 24) { graph.bind_at_random(edit rng, u32(binding)) }
   for _ in 0..30 {
     process = any_process(edit rng)
-    graph.set_own_rank(process, any_own_rank(edit rng))
+    graph.set_own_rank(process, any_own_rank(edit rng), is_in_grace: false)
     claim graph.is_settled()
 
     replaced = u32(rng.below(graph.bindings.edges.size))
@@ -105,7 +105,7 @@ test "a change recomputes only the processes that it affects" (seed: u32) {
 
     shown = any_process(edit rng)
     own_rank = any_own_rank(edit rng)
-    graph.expect_local(:process(shown), (edit each) => each.set_own_rank(shown, own_rank))
+    graph.expect_local(:process(shown), (edit each) => each.set_own_rank(shown, own_rank, false))
 
     replaced = u32(rng.below(graph.bindings.edges.size))
     graph.expect_local(:binding(replaced), (edit each) => each.remove_binding(replaced))

@@ -8,7 +8,9 @@ spec fn Graph.follows(self, before: Graph) -> Bool {
   @bindings.declares_the_same(before.bindings)
     and @nodes.size == before.nodes.size
     and @present == before.present
-    and (every process, node in @nodes { node.own_rank == before.nodes[process].own_rank })
+    and (every process, node in @nodes {
+      node == Node { ..before.nodes[process], standing: node.standing }
+    })
     and @lists_more_moves(before)
 }
 
@@ -72,7 +74,7 @@ spec fn Graph.is_rising(self) -> Bool {
 
 // The process has its own rank, or else at most what a binding from a stronger process offers it.
 spec fn Graph.is_backed(self, process: Int) -> Bool {
-  Node { own_rank, standing } = @nodes.get(process) else return false
+  Node { own_rank, standing, .. } = @nodes.get(process) else return false
   support = standing.support else return standing.rank == own_rank and standing.depth == 0
   edge = @bindings.edges.get(support) else return false
   client = @nodes.get(edge.client) else return false
@@ -166,7 +168,7 @@ spec fn Graph.is_falling(self, unvisited: u32?, but: u32?) -> Bool {
 
 // The process was justified until its client was reset.
 spec fn Graph.awaits_visit(self, process: u32, unvisited: u32?) -> Bool {
-  Node { own_rank, standing } = @nodes.get(process) else return false
+  Node { own_rank, standing, .. } = @nodes.get(process) else return false
   support = standing.support else return false
   edge = @bindings.edges.get(support) else return false
   @bindings.is_left(unvisited, support)

@@ -57,7 +57,7 @@ pub fn Roster.remove(edit self, process: u32) {
 }
 
 pub fn Roster.members(self, rank: Rank) -> List<u32> {
-  spec first = Int(list_for(rank, :ready))
+  spec first = Int(rank) * turn_count
 
   claim every process: u32 {
     result.has(process) == (first <= @place(process) < first + turn_count)

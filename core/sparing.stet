@@ -44,7 +44,7 @@ pub fn Sparing.next_to_end(edit self, graph: Graph, roster: Roster) -> u32? {
   lowest = graph.standing(try roster.next_to_end()).rank
   for at, turn in Turn.all {
     invariant @has_sound_marks(roster) and @is_at_marks(roster)
-    invariant @keeps_all_before(roster, list_for(lowest, :ready) + at)
+    invariant @keeps_all_before(roster, Int(lowest) * Turn.all.size + at)
 
     list = list_for(lowest, turn)
     var next = if @marks[list] is some(mark) { roster.after(mark) } else { roster.first(list) }

@@ -47,7 +47,7 @@ test "grace that was released doesn't come back" {
   expect phone.placement(notes) == :frozen and phone.next_hold_end() is none
 }
 
-test "a working app that's hidden keeps its place in the order of ending" {
+test "a working app that's hidden is ended before one that's still working" {
   var phone = Manager()
   phone.set_grace_period(50)
   backup = phone.start("backup", :working, memory: 1)
