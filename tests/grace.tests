@@ -1,4 +1,4 @@
-import importance { Manager, NegativeGrace, last_time }
+import importance { Manager, NegativeGrace, Reclaimed, last_time }
 
 test "an app that's hidden has one grace period to save its state" {
   var phone = Manager()
@@ -102,4 +102,41 @@ test "an app is only in grace once its other hold has gone" {
   phone.set_visibility(mail, :hidden)
   expect phone.next_to_end() == backup
   expect phone.advance_to(500).size == 1 and phone.next_to_end() == mail
+}
+
+test "a helper in grace outlasts the backup that uses it" {
+  var phone = with_grace()
+  picker = phone.start("picker", :visible, memory: 10)
+  phone.set_visibility(picker, :hidden)
+  backup = phone.start("backup", :working, memory: 100)
+  phone.bind(backup, picker)
+  expect phone.reclaim(10, sparing: backup) == Reclaimed { ended: [], shortfall: 10 }
+  expect phone.reclaim(10).ended.map(each => each.process) == [backup]
+  expect phone.explain(picker) == "picker (held for grace until 5000)"
+}
+
+test "a game in grace waits if its own helper binds it, and still goes before that helper" {
+  var phone = with_grace()
+  engine = phone.start("engine", memory: 10)
+  game = phone.start("game", :focused, memory: 10)
+  phone.bind(engine, game)
+  phone.bind(game, engine)
+  phone.set_visibility(game, :hidden)
+  if each(false, true) {
+    backup = phone.start("backup", :working, memory: 10)
+    expect phone.reclaim(1).ended.map(each => each.process) == [backup]
+  }
+
+  expect phone.reclaim(1).ended.map(each => each.process) == [game]
+  expect phone.placement(engine) == :frozen
+}
+
+test "an app that's spared in its own grace keeps a helper in grace, and that one's helper" {
+  var phone = with_grace()
+  picker = phone.start("picker", :visible, memory: 10)
+  notes = phone.start("notes", :focused, memory: 10)
+  phone.bind(notes, picker)
+  phone.bind(picker, phone.start("thumbnails", memory: 10))
+  for app in [picker, notes] { phone.set_visibility(app, :hidden) }
+  expect phone.reclaim(10, sparing: notes) == Reclaimed { ended: [], shortfall: 10 }
 }
