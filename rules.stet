@@ -291,10 +291,21 @@ pub spec fn Manager.depends_on(self, client: ProcessId, service: ProcessId, link
     })
 }
 
-// A hidden process that isn't held, and that some app depends on.
+// It's hidden, and grace is its only hold.
+pub spec fn Manager.is_in_grace(self, process: ProcessId) -> Bool {
+  grace = @grace(process) else return false
+  @visibility(process) == :hidden and every id: HoldId {
+    (@in_force(id)?.process == process) == (id == grace)
+  }
+}
+
+// A hidden process that some app depends on. Either it isn't held, or it's in grace and that app
+// isn't.
 pub spec fn Manager.is_helper(self, process: ProcessId) -> Bool {
-  @visibility(process) == :hidden and not @is_held(process) and any app: ProcessId {
-    @is_app(app) and any links: Int { @depends_on(app, process, links) }
+  @visibility(process) == :hidden and any app: ProcessId {
+    @is_app(app)
+      and (not @is_held(process) or (@is_in_grace(process) and not @is_in_grace(app)))
+      and any links: Int { @depends_on(app, process, links) }
   }
 }
 

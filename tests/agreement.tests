@@ -207,7 +207,7 @@ fn Trial.reclaim(edit self, wanted: Size, up_to: Rank, spared: ProcessId?) {
     expect not @model.helpers().has(ended.process)
     @check_that_no_work_is_lost_to_grace(ended.process, spared)
     freed += process.memory
-    expect @order.is_first(ended.process, among: @model.endable(spared))
+    expect @order.is_first(ended.process, among: @model.endable(@model.kept_with(spared)))
     if not @model.processes.any((id, _) => spared == id) {
       expect replay.next_to_end() == ended.process
     }
@@ -219,7 +219,8 @@ fn Trial.reclaim(edit self, wanted: Size, up_to: Rank, spared: ProcessId?) {
 
   expect reclaimed.shortfall == max(wanted - freed, 0)
   left = @model.levels()
-  expect freed >= wanted or @model.endable(spared).all(id => left[id] > level(up_to))
+  expect freed >= wanted
+    or @model.endable(@model.kept_with(spared)).all(id => left[id] > level(up_to))
 
   // Whatever was passed over has kept its place.
   expect @phone.next_to_end() == replay.next_to_end()

@@ -90,10 +90,9 @@ pub fn Model.explaining_hold(self, process: ProcessId, rank_level: Int) -> Hold?
   enough.first_where(hold => enough.all(other => other.end <= hold.end))
 }
 
-// The processes that aren't apps, but that an app reaches through bindings with no cap.
-pub fn Model.helpers(self) -> List<ProcessId> {
-  var reached = @processes.keys().filter(id => @is_app(id)), done = 0
-  app_count = reached.size
+// The hidden processes with no hold but grace that an app reaches through bindings with no cap.
+pub fn Model.helpers_of(self, app: ProcessId) -> List<ProcessId> {
+  var reached: List<ProcessId> = [app], done = 0
   while done < reached.size {
     for _, binding in @bindings {
       if binding.client == reached[done] and binding.cap == :focused {
@@ -104,15 +103,29 @@ pub fn Model.helpers(self) -> List<ProcessId> {
     done += 1
   }
 
-  reached[app_count..]
+  reached[1..].filter(id => not @is_app(id) or @is_in_grace(id))
 }
 
-// The processes that a call for memory may end next, whatever its limit: any but the spared one,
-// so long as none that's less important remains (rule 3) and no app depends on it (rule 4).
-pub fn Model.endable(self, spared: ProcessId?) -> List<ProcessId> {
+// The helpers that have to outlast some app. One in grace needn't outlast another in grace.
+pub fn Model.helpers(self) -> List<ProcessId> {
+  @processes.keys().filter(id => @is_app(id)).flat_map(app => {
+    @helpers_of(app).filter(helper => not (@is_in_grace(app) and @is_in_grace(helper)))
+  })
+}
+
+// The processes that a call passes over if it spares this one.
+pub fn Model.kept_with(self, spared: ProcessId?) -> List<ProcessId> {
+  process = spared else return []
+  if not @processes.has(process) { return [] }
+  [process] + if @is_app(process) { @helpers_of(process) } else { [] }
+}
+
+// The processes that a call for memory may end next, whatever its limit: any that isn't kept, so
+// long as none that's less important remains (rule 3) and no app depends on it (rule 4).
+pub fn Model.endable(self, kept: [ProcessId]) -> List<ProcessId> {
   (levels, helpers) = (@levels(), @helpers())
   levels.keys().filter(id => {
-    spared != id and levels.all((_, other) => other >= levels[id]) and not helpers.has(id)
+    not kept.has(id) and levels.all((_, other) => other >= levels[id]) and not helpers.has(id)
   })
 }
 

@@ -3,7 +3,7 @@ import importance { Chain, Manager, ProcessId }
 import ./model { Model, level }
 
 // In the order that they go. A process that waits only goes if no other may.
-type Wait = in_grace | not_waiting | waiting_app | waiting_at_cap | waiting_helper
+type Wait = in_grace | not_waiting | waiting_app | waiting_in_grace | waiting_at_cap | waiting_helper
 
 data State { level: Int, wait: Wait }
 data Spell { state: State, since: Int }
@@ -40,12 +40,6 @@ fn place(spell: Spell) -> (Int, Int, Int) {
 fn wait_of(process: ProcessId, chain: Chain, model: Model, levels: Map<ProcessId, Int>) -> Wait {
   along = [levels[chain.source]] + chain.links.map(link => level(link.rank))
   follows_an_equal = along.size > 1 and along[along.size - 2] == levels[process]
-  if model.is_in_grace(process) and levels[process] == level(:background) { return :in_grace }
-  if model.is_app(process) {
-    return if follows_an_equal { :waiting_app } else { :not_waiting }
-  }
-
-  if follows_an_equal { return :waiting_helper }
   is_in_use = model.bindings.any((_, binding) => {
     binding.service == process
       and binding.client != process
@@ -53,5 +47,15 @@ fn wait_of(process: ProcessId, chain: Chain, model: Model, levels: Map<ProcessId
       and levels[binding.client] > 0
   })
 
+  if model.is_in_grace(process) {
+    if follows_an_equal or is_in_use { return :waiting_in_grace }
+    return if levels[process] == level(:background) { :in_grace } else { :not_waiting }
+  }
+
+  if model.is_app(process) {
+    return if follows_an_equal { :waiting_app } else { :not_waiting }
+  }
+
+  if follows_an_equal { return :waiting_helper }
   if is_in_use { :waiting_at_cap } else { :not_waiting }
 }
