@@ -8,7 +8,7 @@
 1. After any change, every process has exactly the rank that a full recalculation from the visibilities, bindings and holds in force would give it.
 2. A cycle of services can't keep itself important once its outside client leaves.
 3. Under memory pressure, no process is ended while a less important one remains.
-4. An app and the hidden helpers that it depends on, through bindings with no cap, are never frozen. Those helpers, unless they're held themselves, are never ended while that app lives. An app is any process that's held or isn't hidden.
+4. An app and the hidden helpers that it depends on, through bindings with no cap, are never frozen. A helper with no hold is never ended while that app lives, and nor is one in grace, unless the app is in grace too. An app is any process that's held or isn't hidden. A process is "in grace" if it's hidden and grace is its only hold.
 5. The chain given for a process is real: it starts at a process that has its rank by its own visibility or by a hold in force, follows bindings that exist, and passes exactly the rank that it explains.
 6. A change recomputes only the part of the graph that it affects. Moving the clock doesn't go through the holds that are still waiting.
 7. The id of a process, a binding or a hold that's gone never refers to another one.
@@ -18,12 +18,11 @@
 
 ## Other rules
 - "Affected" in rule 6 means that the process's rank rises, or that its chain ran through what changed: the binding that was removed, the process that was stopped, was given a visibility, or gained or lost a hold, or a process whose rank rises. Such a process may be recomputed and end up with the rank that it had.
-- For the order of ending, a held process is an app and isn't hidden. A process is "in grace" if it's hidden and grace is its only hold.
-- A process waits to be ended while its chain comes from a client of the same rank. A hidden one also waits while another process that isn't frozen binds it with no cap. Of the processes at the lowest rank that aren't waiting, the one that has been in that state longest goes first, whatever its size.
+- A process waits to be ended while its chain comes from a client of the same rank. One that's in grace, or hidden with no hold, also waits while another process that isn't frozen binds it with no cap. Of the processes at the lowest rank that aren't waiting, the one that has been in that state longest goes first, whatever its size.
 - Among `background` processes that aren't waiting, those in grace go before the others, beginning with the one that has been in that state longest. At a higher rank, which comes through a binding, grace doesn't bring a process forward.
-- If all of them are waiting, which takes a cycle or a spared process, an app goes first, or else a hidden process whose rank comes straight through a cap, or else any other. Again it's the one that has been in that state longest.
+- If all of them are waiting, which takes a cycle or a spared process, an app that isn't in grace goes first, or else one that is, or else a process whose rank comes straight through a cap, or else any other. Again it's the one that has been in that state longest.
 - Sparing gives a process no rank. If a call ends the client that the spared process had its rank from, it falls as usual, and from then on the call ends nothing above its new rank.
-- Sparing protects only the helpers that rule 4 does. So a service can still be ended if it's an app itself, if the spared app binds it with a cap, or if the spared process is hidden and not held. Helpers that are passed over keep their places in the order.
+- Sparing an app protects its helpers that have no hold or are in grace, even if it's in grace itself. So a service can still be ended if it's any other app, if the spared app binds it with a cap, or if the spared process is hidden and not held. Helpers that are passed over keep their places in the order.
 - A process that would free no memory is still ended before a more important one.
 - Stopping or ending a process removes its bindings in both directions. Nothing restarts a service for its clients.
 - `take_changes` leaves out processes that are gone, and any move that was undone since it was last called.
@@ -39,6 +38,7 @@ The owner has decided these:
 - By default, memory pressure ends nothing that's ranked `visible` or `focused`, even if too little is freed. A caller can lift that.
 - A cap of `unneeded` is allowed. It declares a use that doesn't protect the service, which can then be frozen while its client runs.
 - Where equals wait for each other in a cycle, rule 4 wins. Once everything at the lowest rank is waiting, the apps go first, even one that isn't in the cycle.
+- A game in grace waits if its own helper binds it with no cap, so a backup is ended before it.
 - A process is affected if its chain changes, even if its rank doesn't. So when a service is left with only clients that have longer chains, all that it supports is recomputed, and a run of changes can take quadratic time.
 - Only hidden helpers that are bound with no cap have to outlast their app. One can be ended just before an app of the same rank if it's `working` itself, or if its binding has a cap, even one above the app's rank.
 - A program has one Manager. An id from another Manager, or one that a copy issued, isn't refused, and may name an unrelated process, binding or hold.

@@ -294,9 +294,8 @@ pub spec fn Manager.depends_on(self, client: ProcessId, service: ProcessId, link
 // It's hidden, and grace is its only hold.
 pub spec fn Manager.is_in_grace(self, process: ProcessId) -> Bool {
   grace = @grace(process) else return false
-  @visibility(process) == :hidden and every id: HoldId {
-    (@in_force(id)?.process == process) == (id == grace)
-  }
+  @visibility(process) == :hidden
+    and every id: HoldId { (@in_force(id)?.process == process) == (id == grace) }
 }
 
 // A hidden process that some app depends on. Either it isn't held, or it's in grace and that app

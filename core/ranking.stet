@@ -42,8 +42,10 @@ pub type Turn =
   | ready_in_grace
   // Any other that waits for nobody.
   | ready
-  // An app whose rank comes from a client of the same rank.
+  // An app that isn't in grace, and whose rank comes from a client of the same rank.
   | dependent_app
+  // It's in grace, and another relies on it, or its rank comes from a client of the same rank.
+  | waiting_in_grace
   // A hidden process whose rank comes through a cap, but which another relies on.
   | needed_helper
   // A hidden process whose rank comes from a client of the same rank.
@@ -90,7 +92,11 @@ pub fn Graph.standing(self, process: u32) -> Standing { @nodes[process].standing
 
 pub fn Graph.turn(self, process: u32) -> Turn {
   Node { own_rank, is_in_grace, standing } = @nodes[process]
-  if is_in_grace and standing.rank == :background { return :ready_in_grace }
+  if is_in_grace {
+    if standing.depth > 0 or @bindings.is_relied_on(process) { return :waiting_in_grace }
+    return if standing.rank == :background { :ready_in_grace } else { :ready }
+  }
+
   if standing.support is none { return :ready }
   if own_rank != :unneeded {
     return if standing.depth > 0 { :dependent_app } else { :ready }
@@ -127,7 +133,7 @@ pub fn Graph.add_binding(edit self, binding: u32, client: u32, service: u32, cap
   @begin_change()
   passed = passed_rank(@standing(client).rank, cap)
   @bindings.add(binding, Edge { client, service, cap, passed })
-  @requeue_if_capped(service)
+  @requeue_service(service)
   @raise_through(binding)
   @spread()
 }
@@ -240,13 +246,16 @@ fn Graph.unlink(edit self, binding: u32) {
 
   service = @bindings.edges[binding].service
   @bindings.remove(binding)
-  @requeue_if_capped(service)
+  @requeue_service(service)
 }
 
-// If a service's rank comes through a cap, any of its bindings may decide its turn.
-fn Graph.requeue_if_capped(edit self, service: u32) {
-  standing = @standing(service)
-  if standing.depth == 0 and standing.support is not none { @requeued.push(service) }
+// If a service is in grace or its rank comes through a cap, any of its bindings may decide its
+// turn.
+fn Graph.requeue_service(edit self, service: u32) {
+  Node { is_in_grace, standing, .. } = @nodes[service]
+  if standing.depth == 0 and (is_in_grace or standing.support is not none) {
+    @requeued.push(service)
+  }
 }
 
 // The standing that a binding's service would have with that binding as its support.
@@ -276,7 +285,7 @@ inline fn Graph.update_passed(edit self, binding: u32, client_rank: Rank) {
   passed = passed_rank(client_rank, edge.cap)
   if passed == edge.passed { return }
   @bindings.set_passed(binding, passed)
-  @requeue_if_capped(edge.service)
+  @requeue_service(edge.service)
 }
 
 // Gives a binding's service the rank that it offers, if that's an improvement.

@@ -78,7 +78,7 @@ fn Sparing.drop_moved_marks(edit self, roster: Roster) {
   }
 }
 
-// By a helper's turn, every other app of its rank has gone, so only the spared one can need it.
+// By a helper's turn, the apps ahead of it have gone, so only the spared one can need it.
 fn Sparing.keeps(edit self, graph: Graph, process: u32, turn: Turn) -> Bool {
   if process == @spared { return true }
   if @kept is none and is_for_helpers(turn) and is_app(graph, @spared) {
@@ -88,8 +88,8 @@ fn Sparing.keeps(edit self, graph: Graph, process: u32, turn: Turn) -> Bool {
   @kept is some(kept) and kept.has(process)
 }
 
-// Returns an app, and what it reaches through bindings with no cap. This stops at any other app,
-// which may be ended, and whose helpers are safe until then.
+// Returns an app, and what it reaches through bindings with no cap. This stops at any other app
+// that isn't in grace, which may be ended, and whose helpers are safe until then.
 fn with_helpers(graph: Graph, app: u32) -> Set<u32> {
   claim is_reached(graph, app, result) and is_closed(graph, result, result.size)
 
@@ -111,7 +111,7 @@ fn with_helpers(graph: Graph, app: u32) -> Set<u32> {
       }
 
       edge = graph.bindings.edges[binding]
-      if edge.cap == :focused and not is_app(graph, edge.service) { found.add(edge.service) }
+      if edge.cap == :focused and can_be_helper(graph, edge.service) { found.add(edge.service) }
       next = graph.bindings.next_from(binding)
     }
 
@@ -123,7 +123,13 @@ fn with_helpers(graph: Graph, app: u32) -> Set<u32> {
 
 fn is_app(graph: Graph, process: u32) -> Bool { graph.nodes[process].own_rank != :unneeded }
 
-pub fn is_for_helpers(turn: Turn) -> Bool { turn is :needed_helper | :dependent_helper }
+fn can_be_helper(graph: Graph, process: u32) -> Bool {
+  not is_app(graph, process) or graph.nodes[process].is_in_grace
+}
+
+pub fn is_for_helpers(turn: Turn) -> Bool {
+  turn is :waiting_in_grace | :needed_helper | :dependent_helper
+}
 
 // ## Terms for the claims
 
@@ -182,7 +188,8 @@ spec fn follows(roster: Roster, graph: Graph) -> Bool {
 }
 
 spec fn leads_to_helper(graph: Graph, use: Use) -> Bool {
-  use.cap == :focused and graph.own_rank(use.service) == :unneeded
+  use.cap == :focused
+    and (graph.own_rank(use.service) == :unneeded or graph.is_in_grace(use.service))
 }
 
 // The app is there, and each of the others is a helper of one that was found before it. That
@@ -190,7 +197,9 @@ spec fn leads_to_helper(graph: Graph, use: Use) -> Bool {
 spec fn is_reached(graph: Graph, app: u32, found: Set<u32>) -> Bool {
   found.has(app)
     and (every process: u32 {
-      if process != app and found.has(process) { graph.own_rank(process) == :unneeded }
+      if process != app and found.has(process) {
+        graph.own_rank(process) == :unneeded or graph.is_in_grace(process)
+      }
     })
     and every process: u32 {
       if process != app and found.position(process) is some(at) {

@@ -3,7 +3,13 @@ import importance { Chain, Manager, ProcessId }
 import ./model { Model, level }
 
 // In the order that they go. A process that waits only goes if no other may.
-type Wait = in_grace | not_waiting | waiting_app | waiting_in_grace | waiting_at_cap | waiting_helper
+type Wait =
+  | in_grace
+  | not_waiting
+  | waiting_app
+  | waiting_in_grace
+  | waiting_at_cap
+  | waiting_helper
 
 data State { level: Int, wait: Wait }
 data Spell { state: State, since: Int }
