@@ -86,13 +86,43 @@ test "nothing that outranks the spared process is ended (rule 3)" {
   expect names(reclaimed) == ["sync"] and reclaimed.shortfall == 100
 }
 
-test "a spared helper falls with its app, and then the call goes no higher (rule 3)" {
+test "a spared helper keeps its app, and that app's other helpers" {
+  var phone = Manager()
+  backup = phone.start("backup", :working, memory: 10)
+  writer = phone.start("writer", memory: 100)
+  disk = phone.start("disk", memory: 40)
+  _ = phone.start("sync", :working, memory: 500)
+  phone.bind(backup, writer)
+  phone.bind(backup, disk)
+
+  reclaimed = phone.reclaim(200, sparing: writer)
+  expect names(reclaimed) == ["sync"] and reclaimed.shortfall == 0
+  expect phone.reclaim(200, sparing: writer) == Reclaimed { ended: [], shortfall: 200 }
+  expect [backup, writer, disk].all(process => phone.rank(process) == :background)
+  expect names(phone.reclaim(1)) == ["backup"]
+}
+
+test "a spared helper keeps a chain that runs through a cap" {
+  var phone = Manager()
+  shop = phone.start("shop", :focused, memory: 10)
+  relay = phone.start("relay", memory: 10)
+  writer = phone.start("writer", memory: 10)
+  phone.bind(shop, relay, cap: :background)
+  phone.bind(relay, writer)
+  _ = phone.start("sync", :working, memory: 10)
+
+  reclaimed = phone.reclaim(30, sparing: writer)
+  expect names(reclaimed) == ["sync"] and reclaimed.shortfall == 20
+  expect phone.explain(writer) == "shop (focused) -> relay (capped at background) -> writer"
+}
+
+test "a spared helper keeps its rank, so the others of that rank can go" {
   var phone = Manager()
   codec = phone.start("codec")
   phone.bind(phone.start("music", :perceptible), codec)
   _ = phone.start("maps", :perceptible)
-  expect names(phone.reclaim(1, sparing: codec)) == ["music"]
-  expect phone.placement(codec) == :frozen
+  expect names(phone.reclaim(1, sparing: codec)) == ["maps"]
+  expect phone.rank(codec) == :perceptible
 }
 
 test "a spared app's helpers stay, and keep their places (rule 4)" {
