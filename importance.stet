@@ -592,8 +592,9 @@ pub fn Manager.reclaim(
   up_to: Rank = :perceptible,
   sparing: ProcessId? = none,
 ) -> Reclaimed {
-  // The spared process is never ended.
+  // The spared process is never ended, and keeps its rank.
   claim if sparing is some(spared) { @has(spared) == (old self).has(spared) }
+  claim if sparing is some(spared) and @has(spared) { @level(spared) == (old self).level(spared) }
 
   claim result.shortfall == max(wanted - result.ended.sum(each => each.memory), 0)
   claim every each in result.ended { not each.rank.outranks(up_to) }

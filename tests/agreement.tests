@@ -189,7 +189,15 @@ fn Trial.take_hold(edit self, process: ProcessId, duration: Int, asked: Rank) {
 // takes them one at a time, to show what the order was in between.
 fn Trial.reclaim(edit self, wanted: Size, up_to: Rank, spared: ProcessId?) {
   var replay = copy @phone
+  chain = @chain_of(spared)
   reclaimed = @phone.reclaim(wanted, up_to, sparing: spared)
+
+  // The spared process loses nothing by the call.
+  if spared is some(process) and replay.has(process) {
+    expect @phone.rank(process) == replay.rank(process)
+    expect @phone.chain(process) == replay.chain(process)
+  }
+
   var freed = 0
   for ended in reclaimed.ended {
     levels = @model.levels()
@@ -200,14 +208,14 @@ fn Trial.reclaim(edit self, wanted: Size, up_to: Rank, spared: ProcessId?) {
     expect freed < wanted and level(ended.rank) <= level(up_to)
 
     // A focused app's helper is never the one to go, and nor is any that a living app depends on.
-    // If the focused app is spared, a service that's an app itself may go in its place.
+    // If the focused app is passed over, a service that's an app itself may go in its place.
     expect ended.rank != :focused
       or process.visibility == :focused
-      or (@model.is_app(ended.process) and spared == replay.chain(ended.process).source)
+      or (@model.is_app(ended.process) and chain.has(replay.chain(ended.process).source))
     expect not @model.helpers().has(ended.process)
-    @check_that_no_work_is_lost_to_grace(ended.process, spared)
+    @check_that_no_work_is_lost_to_grace(ended.process, chain)
     freed += process.memory
-    expect @order.is_first(ended.process, among: @model.endable(@model.kept_with(spared)))
+    expect @order.is_first(ended.process, among: @model.endable(@model.kept_with(chain)))
     if not @model.processes.any((id, _) => spared == id) {
       expect replay.next_to_end() == ended.process
     }
@@ -220,19 +228,27 @@ fn Trial.reclaim(edit self, wanted: Size, up_to: Rank, spared: ProcessId?) {
   expect reclaimed.shortfall == max(wanted - freed, 0)
   left = @model.levels()
   expect freed >= wanted
-    or @model.endable(@model.kept_with(spared)).all(id => left[id] > level(up_to))
+    or @model.endable(@model.kept_with(chain)).all(id => left[id] > level(up_to))
 
   // Whatever was passed over has kept its place.
   expect @phone.next_to_end() == replay.next_to_end()
   expect Placement.all.all(placement => @phone.members(placement) == replay.members(placement))
 }
 
+// The processes in a chain, which is empty if there's no such process.
+fn Trial.chain_of(self, process: ProcessId?) -> List<ProcessId> {
+  id = process else return []
+  if not @phone.has(id) { return [] }
+  chain = @phone.chain(id)
+  [chain.source] + chain.links.map(link => link.service)
+}
+
 // Nothing else that runs is ended while a process that nobody binds has only grace to keep it.
-fn Trial.check_that_no_work_is_lost_to_grace(self, ended: ProcessId, spared: ProcessId?) {
+fn Trial.check_that_no_work_is_lost_to_grace(self, ended: ProcessId, passed_over: [ProcessId]) {
   if @model.is_in_grace(ended) or @model.levels()[ended] == 0 { return }
   for id, _ in @model.processes {
     is_bound = @model.bindings.any((_, binding) => binding.service == id)
-    expect is_bound or spared == id or not @model.is_in_grace(id)
+    expect is_bound or passed_over.has(id) or not @model.is_in_grace(id)
   }
 }
 

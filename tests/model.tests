@@ -113,11 +113,9 @@ pub fn Model.helpers(self) -> List<ProcessId> {
   })
 }
 
-// The processes that a call passes over if it spares this one.
-pub fn Model.kept_with(self, spared: ProcessId?) -> List<ProcessId> {
-  process = spared else return []
-  if not @processes.has(process) { return [] }
-  [process] + if @is_app(process) { @helpers_of(process) } else { [] }
+// The processes that a call passes over, given those in the chain of the one that it spares.
+pub fn Model.kept_with(self, chain: [ProcessId]) -> List<ProcessId> {
+  chain + chain.filter(id => @is_app(id)).flat_map(app => @helpers_of(app))
 }
 
 // The processes that a call for memory may end next, whatever its limit: any that isn't kept, so
