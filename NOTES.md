@@ -1,8 +1,7 @@
 # Notes
 
 ## Open questions about the spec
-- **May a call end a process that's more important than the one it spares?** The ticket on sparing says that the others go on in today's order, but SPEC.md and rule 3 forbid that while the spared process remains. The ticket doesn't lift the rule, so it wins: a call that spares a `working` backup doesn't end `perceptible` music, and reports a shortfall instead. One that spares a frozen process ends only frozen ones. The alternative is to leave the spared process out of rule 3.
-- **May a call end the helpers of the app that it spares?** Today's order would reach them next, but rule 4 forbids that while the app lives. So they're passed over too, even if the call then falls short. The alternative is to end them, which could lose the work that sparing is meant to save.
+None.
 
 ## Rules that must always hold
 1. After any change, every process has exactly the rank that a full recalculation from the visibilities, bindings and holds in force would give it.
@@ -13,7 +12,7 @@
 6. A change recomputes only the part of the graph that it affects. Moving the clock doesn't go through the holds that are still waiting.
 7. The id of a process, a binding or a hold that's gone never refers to another one.
 8. Holds can't keep anything important for ever. None outlives its end or outranks what its process's visibility earned just before it, and nothing hidden can take another.
-9. A call for memory never ends the process that it was told to spare. Rules 3 and 4 still count that process.
+9. A call for memory never ends the process that it was told to spare, and never lowers its rank. Rules 3 and 4 still count that process.
 10. The report of a call for memory lists just the processes that were ended, and its shortfall is exact.
 
 ## Other rules
@@ -21,8 +20,8 @@
 - A process waits to be ended while its chain comes from a client of the same rank. One that's in grace, or hidden with no hold, also waits while another process that isn't frozen binds it with no cap. Of the processes at the lowest rank that aren't waiting, the one that has been in that state longest goes first, whatever its size.
 - Among `background` processes that aren't waiting, those in grace go before the others, beginning with the one that has been in that state longest. At a higher rank, which comes through a binding, grace doesn't bring a process forward.
 - If all of them are waiting, which takes a cycle or a spared process, an app that isn't in grace goes first, or else one that is, or else a process whose rank comes straight through a cap, or else any other. Again it's the one that has been in that state longest.
-- Sparing gives a process no rank. If a call ends the client that the spared process had its rank from, it falls as usual, and from then on the call ends nothing above its new rank.
-- Sparing an app protects its helpers that have no hold or are in grace, even if it's in grace itself. So a service can still be ended if it's any other app, if the spared app binds it with a cap, or if the spared process is hidden and not held. Helpers that are passed over keep their places in the order.
+- A call passes over every process in the chain that the spared one has when the call begins, and the helpers of each app among them, whether those have no hold or are in grace. They all keep their places in the order, even if the call falls short.
+- Sparing protects nothing else. A client that isn't in the chain can be ended. So can a service that's any other app, that's bound with a cap, or that no app in the chain reaches through bindings with no cap.
 - A process that would free no memory is still ended before a more important one.
 - Stopping or ending a process removes its bindings in both directions. Nothing restarts a service for its clients.
 - `take_changes` leaves out processes that are gone, and any move that was undone since it was last called.
@@ -45,3 +44,5 @@ The owner has decided these:
 - The clock stops at 2^63 - 1 ms. A hold or grace that would end later ends then. Once the clock is there, `take_hold` is refused and there's no grace.
 - A hold has no longest duration. The host alone decides how long it is.
 - A negative grace period is refused.
+- A call ends nothing that outranks the process that it spares, and reports a shortfall instead. One that spares a frozen process ends only frozen ones.
+- A call passes over a spared app's hidden helpers, even if it then falls short.

@@ -584,8 +584,9 @@ pub fn Manager.next_to_end(self) -> ProcessId? {
 // Ends the least important processes, one at a time, until the wanted memory is free or all that's
 // left outranks `up_to`. Ranks are updated after each, so an app's helpers follow it.
 //
-// The process that's named as `sparing` is passed over, unless it's gone. It's still there, so
-// nothing that outranks it is ended, and if it's an app, nor are its helpers.
+// The process that's named as `sparing` is passed over, unless it's gone. So is every process in
+// its chain, and the helpers of each app among them. It keeps its rank, and nothing above that is
+// ended.
 pub fn Manager.reclaim(
   edit self,
   wanted: Size,

@@ -1,5 +1,6 @@
 // Chooses whom to end during one call for memory that spares a process. That process remains, so
-// the choice is only ever among the least important, and never falls on one of its helpers.
+// the choice is only ever among the least important, and never falls on a process in its chain, or
+// on a helper of an app in that chain.
 
 import ./ranking { Graph, Turn, Use }
 import ./roster { Roster, list_count, list_for }
@@ -7,9 +8,12 @@ import ./roster { Roster, list_count, list_for }
 pub type Sparing {
   pub readonly spared: u32,
 
-  // The spared process and its helpers. Most calls never reach a helper's turn, so they're only
-  // found then. None of them is ended, so they stay the same for the rest of the call.
-  kept: Set<u32>? = none,
+  // The others in its chain that have its rank. The rest of the chain outranks it, and so is safe.
+  clients: Set<u32>? = none,
+
+  // The apps among it and those clients, and their helpers. Most calls never reach the turn of a
+  // client or a helper, so each set is only found then. Ending any other process changes neither.
+  apps_and_helpers: Set<u32>? = none,
 
   // For each of the roster's lists, the last process that was passed over. Processes only join a
   // list at its end, so the next search can start there, and needn't pass every helper again.
@@ -78,31 +82,50 @@ fn Sparing.drop_moved_marks(edit self, roster: Roster) {
   }
 }
 
-// By a helper's turn, the apps ahead of it have gone, so only the spared one can need it.
 fn Sparing.keeps(edit self, graph: Graph, process: u32, turn: Turn) -> Bool {
   if process == @spared { return true }
-  if @kept is none and is_for_helpers(turn) and is_app(graph, @spared) {
-    @kept = with_helpers(graph, @spared)
+  if graph.standing(process).rank != graph.standing(@spared).rank { return false }
+  if @clients is none { @clients = equals_in_chain(graph, @spared) }
+  clients = @clients else panic("they were just found")
+  if clients.has(process) { return true }
+
+  // By a helper's turn, the apps ahead of it have gone, so only those in the chain can need it.
+  if @apps_and_helpers is none and is_for_helpers(turn) {
+    var apps = clients.filter(client => is_app(graph, client))
+    if is_app(graph, @spared) { apps.add(@spared) }
+    @apps_and_helpers = with_helpers(graph, apps)
   }
 
-  @kept is some(kept) and kept.has(process)
+  @apps_and_helpers is some(found) and found.has(process)
 }
 
-// Returns an app, and what it reaches through bindings with no cap. This stops at any other app
-// that isn't in grace, which may be ended, and whose helpers are safe until then.
-fn with_helpers(graph: Graph, app: u32) -> Set<u32> {
-  claim is_reached(graph, app, result) and is_closed(graph, result, result.size)
+// Returns the others in a process's chain that have the same rank as it.
+fn equals_in_chain(graph: Graph, process: u32) -> Set<u32> {
+  var found = Set<u32>(), standing = graph.standing(process)
+  while standing.depth > 0 and standing.support is some(support) {
+    client = graph.bindings.edges[support].client
+    found.add(client)
+    standing = graph.standing(client)
+  }
 
-  var found = Set.of([app]), done = 0
+  found
+}
+
+// Returns some apps, and what they reach through bindings with no cap. This stops at any other app
+// that isn't in grace, which may be ended, and whose helpers are safe until then.
+fn with_helpers(graph: Graph, apps: Set<u32>) -> Set<u32> {
+  claim is_reached(graph, apps, result) and is_closed(graph, result, result.size)
+
+  var found = copy apps, done = 0
   while done < found.size {
     // Only helpers have been found, and the bindings of those that are done lead to no more.
-    invariant is_reached(graph, app, found) and is_closed(graph, found, done)
+    invariant is_reached(graph, apps, found) and is_closed(graph, found, done)
 
     client = found.key_at(done)
     var next = graph.bindings.first_from(client)
     while next is some(binding) {
       invariant done < found.size and found.position(client) == done
-      invariant is_reached(graph, app, found) and is_closed(graph, found, done)
+      invariant is_reached(graph, apps, found) and is_closed(graph, found, done)
       invariant if next is some(ahead) { graph.bindings.is_from(ahead, client) }
       invariant every other: u32 {
         if graph.use(other) is some(use) and use.client == client and leads_to_helper(graph, use) {
@@ -134,11 +157,15 @@ pub fn is_for_helpers(turn: Turn) -> Bool {
 // ## Terms for the claims
 
 pub spec fn Sparing.is_kept(self, process: u32) -> Bool {
-  process == @spared or (@kept is some(kept) and kept.has(process))
+  process == @spared
+    or (@clients is some(clients) and clients.has(process))
+    or (@apps_and_helpers is some(found) and found.has(process))
 }
 
-// How many processes were found before one that's kept.
-pub spec fn Sparing.found_at(self, process: u32) -> Int { @kept?.position(process) else 0 }
+// How many processes were found before a helper.
+pub spec fn Sparing.found_at(self, process: u32) -> Int {
+  @apps_and_helpers?.position(process) else 0
+}
 
 pub spec fn Sparing.keeps_all_before(self, roster: Roster, list: Int) -> Bool {
   every process: u32 {
@@ -148,17 +175,12 @@ pub spec fn Sparing.keeps_all_before(self, roster: Roster, list: Int) -> Bool {
 
 // The helpers have been found, if there may be any in this turn.
 pub spec fn Sparing.is_ready_for(self, graph: Graph, turn: Turn) -> Bool {
-  @kept is not none or not is_for_helpers(turn) or graph.own_rank(@spared) == :unneeded
+  @apps_and_helpers is not none or not is_for_helpers(turn) or graph.own_rank(@spared) == :unneeded
 }
 
 // The spared process exists, and any helpers that were found are just the ones that it has now.
 pub spec fn Sparing.fits(self, graph: Graph) -> Bool {
-  graph.has(@spared)
-    and if @kept is some(kept) {
-      graph.own_rank(@spared) != :unneeded
-        and is_reached(graph, @spared, kept)
-        and is_closed(graph, kept, kept.size)
-    }
+  graph.has(@spared) and if @apps_and_helpers is some(found) { is_closed(graph, found, found.size) }
 }
 
 // Each mark is kept. So is all that's ahead of it, unless it has left its list.
@@ -194,15 +216,15 @@ spec fn leads_to_helper(graph: Graph, use: Use) -> Bool {
 
 // The app is there, and each of the others is a helper of one that was found before it. That
 // none of those is an app follows, but an importer's proof can't find it unless it's stated.
-spec fn is_reached(graph: Graph, app: u32, found: Set<u32>) -> Bool {
-  found.has(app)
+spec fn is_reached(graph: Graph, apps: Set<u32>, found: Set<u32>) -> Bool {
+  (every app in apps { found.has(app) })
     and (every process: u32 {
-      if process != app and found.has(process) {
+      if not apps.has(process) and found.has(process) {
         graph.own_rank(process) == :unneeded or graph.is_in_grace(process)
       }
     })
     and every process: u32 {
-      if process != app and found.position(process) is some(at) {
+      if not apps.has(process) and found.position(process) is some(at) {
         any binding: u32 {
           graph.use(binding) is some(use)
             and use.service == process
