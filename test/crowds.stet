@@ -1,6 +1,6 @@
 // Hands a service with a crowd of clients from one app to another, many times over. Each case takes
 // a fraction of a second, or minutes if each handover looks through the crowd.
-import importance { Manager, ProcessId }
+import importance { Manager, ProcessId, Visibility }
 import random
 
 const size = 100_000
@@ -84,7 +84,54 @@ fn pass_around(edit rng: random.Rng, arrival: Arrival, spare_apps: Size) {
   }
 }
 
+fn show_and_hide_keyboard() {
+  var phone = Manager()
+  keyboard = phone.start("keyboard")
+  for _ in 0..size { phone.bind(phone.start("app", :visible), keyboard) }
+
+  deadline = Clock.monotonic() + time_limit
+  for _ in 0..size {
+    for visibility in [Visibility.visible, :hidden] {
+      phone.set_visibility(keyboard, visibility)
+      confirm(phone.rank(keyboard) == :visible, "the keyboard keeps its rank")
+    }
+
+    confirm(Clock.monotonic() < deadline, "hiding the keyboard doesn't look through its clients")
+  }
+}
+
+// Starts a visible app that uses a service through a line of hidden helpers, and returns the app.
+fn start_user(edit phone: Manager, service: ProcessId, helpers: Int) -> ProcessId {
+  app = phone.start("app", :visible)
+  var client = app
+  for _ in 0..helpers {
+    helper = phone.start("helper")
+    phone.bind(client, helper)
+    client = helper
+  }
+
+  phone.bind(client, service)
+  app
+}
+
+fn switch_apps_that_log() {
+  var phone = Manager()
+  log = phone.start("log")
+  var app = start_user(edit phone, log, helpers: 0)
+  for _ in 0..size { _ = start_user(edit phone, log, helpers: 1) }
+
+  deadline = Clock.monotonic() + time_limit
+  for round in 0..size {
+    next = start_user(edit phone, log, helpers: 1 - round % 2)
+    phone.stop(replace(edit app, next))
+    confirm(phone.rank(log) == :visible, "the log keeps its rank")
+    confirm(Clock.monotonic() < deadline, "stopping an app doesn't look through the log's clients")
+  }
+}
+
 fn main() {
+  show_and_hide_keyboard()
+  switch_apps_that_log()
   var rng = random.new(1)
   pass_around(edit rng, :apps_last, spare_apps: 0)
   for arrival in Arrival.all { pass_around(edit rng, arrival, spare_apps: size) }
