@@ -38,7 +38,7 @@ The owner has decided these:
 - A cap of `unneeded` is allowed. It declares a use that doesn't protect the service, which can then be frozen while its client runs.
 - Where equals wait for each other in a cycle, rule 4 wins. Once everything at the lowest rank is waiting, the apps go first, even one that isn't in the cycle.
 - A game in grace waits if its own helper binds it with no cap, so a backup is ended before it.
-- A process is affected if its chain changes, even if its rank doesn't. So when a service is left with only clients that have longer chains, all that it supports is recomputed, and a run of changes can take quadratic time.
+- A process is affected if its chain changes, even if its rank doesn't. So when a service is left with only clients that have longer chains, all that it supports is recomputed, and a run of changes can take quadratic time. That's the only slowness accepted: how many clients a service has mustn't make a small change slow.
 - Only hidden helpers that are bound with no cap have to outlast their app. One can be ended just before an app of the same rank if it's `working` itself, or if its binding has a cap, even one above the app's rank.
 - A program has one Manager. An id from another Manager, or one that a copy issued, isn't refused, and may name an unrelated process, binding or hold.
 - The clock stops at 2^63 - 1 ms. A hold or grace that would end later ends then. Once the clock is there, `take_hold` is refused and there's no grace.

@@ -54,6 +54,10 @@ pub type Turn =
 // A process that has lost the reason for this standing.
 type Doubt { process: u32, standing: Standing }
 
+// How many offers a search may pass for each binding that a reset would go through. Passing an
+// offer costs far less than recomputing a process.
+const offers_per_binding = 16
+
 fn is_more_urgent(a: Doubt, b: Doubt) -> Bool { a.standing.is_stronger_than(b.standing) }
 
 pub type Graph {
@@ -423,26 +427,30 @@ fn Graph.settle(edit self, doubt: Doubt) {
 
   claim @follows(old self) and @is_falling(none, none)
 
-  match @other_support(doubt) {
-    some(binding) => {
-      @assign(doubt.process, @offer(binding))
-      @bindings.skip_to(binding)  // Otherwise every search would pass the same weak offers.
+  if @search_offers(doubt) is some(binding) {
+    @bindings.skip_to(binding)  // Otherwise every search would pass the same weak offers.
+    offer = @offer(binding)
+    if not doubt.standing.is_stronger_than(offer) {
+      @assign(doubt.process, offer)
+      return
     }
-    none => @reset(doubt.process)
   }
+
+  @reset(doubt.process)
 }
 
-// Finds a binding whose offer is as strong as the standing in doubt. A weaker one won't do, even at
-// the same rank, since it might come from a process that this one supports.
-fn Graph.other_support(self, doubt: Doubt) -> u32? {
-  claim if result is some(found) {
-    @bindings.is_into(found, doubt.process, doubt.standing.rank)
-      and not doubt.standing.is_stronger_than(@offer(found))
-  } else {
-    every binding: u32 { not @can_take_over(binding, doubt) }
+// Looks for a binding whose offer is as strong as the standing in doubt. A weaker one won't do,
+// even at the same rank, since it might come from a process that this one supports.
+//
+// The search only serves to avoid a reset, so it gives up once that would have been cheaper. It
+// returns the binding that it stopped at, or none if it passed them all.
+fn Graph.search_offers(self, doubt: Doubt) -> u32? {
+  claim if result is some(last) { @bindings.is_into(last, doubt.process, doubt.standing.rank) }
+  claim every binding: u32 {
+    if @can_take_over(binding, doubt) { @bindings.is_left_into(result, binding) }
   }
 
-  var next = @bindings.first_into(doubt.process, doubt.standing.rank)
+  var next = @bindings.first_into(doubt.process, doubt.standing.rank), passed = 0, budget = 1
   while next is some(binding) {
     invariant if next is some(ahead) {
       @bindings.is_into(ahead, doubt.process, doubt.standing.rank)
@@ -453,10 +461,37 @@ fn Graph.other_support(self, doubt: Doubt) -> u32? {
     }
 
     if not doubt.standing.is_stronger_than(@offer(binding)) { return binding }
+    passed += 1
+    if passed == budget * offers_per_binding {
+      if @can_recompute_within(doubt.process, budget) { return binding }
+      budget *= 2
+    }
+
     next = @bindings.next_into(binding)
   }
 
   none
+}
+
+// Whether resetting a process, and all that might fall with it, would go through no more than this
+// many bindings. Finding out doesn't go through more either.
+fn Graph.can_recompute_within(self, process: u32, budget: Int) -> Bool {
+  var falling: List<u32> = [process], spent = 0
+  while falling.pop() is some(client) {
+    var next = @bindings.first_from(client)
+    while next is some(binding) {
+      invariant if next is some(ahead) { @bindings.is_from(ahead, client) }
+
+      if spent == budget { return false }
+      spent += 1
+      service = @bindings.edges[binding].service
+      Standing { rank, support, .. } = @standing(service)
+      if support == binding and not @nodes[client].own_rank.outranks(rank) { falling.push(service) }
+      next = @bindings.next_from(binding)
+    }
+  }
+
+  true
 }
 
 // Drops a process to its own rank, and doubts the services that relied on it for more.

@@ -358,6 +358,18 @@ test "a long run agrees with a full recalculation" (seed: u32) {
   trial.run(List.filled_by(300, _ => random_step(edit rng)))
 }
 
+// One service has so many bindings that a search through them often gives up.
+test "a run around a crowded service agrees with a full recalculation" (seed: u32) {
+  set_time_limit(120s)
+  var rng = random.new(seed), trial = Trial {}
+  trial.run(List.filled(6, Step.start(:hidden)))
+  for _ in 0..rng.between(20, 80) { trial.apply(:bind(u8(rng.below(6)), 0, :focused)) }
+  for _ in 0..40 {
+    visibility = if rng.chance(0.5) { Visibility.visible } else { :hidden }
+    trial.run([:show(u8(rng.below(6)), visibility), random_step(edit rng)])
+  }
+}
+
 // An app is often shown just long enough to take a hold. The holds are short, so that ends tie.
 fn random_hold_steps(edit rng: random.Rng) -> List<Step> {
   pick = u8(rng.below(256))
