@@ -3,6 +3,7 @@
 import importance { Manager, ProcessId }
 
 const size = 1_000_000
+const time_limit = 5s
 
 fn confirm(holds: Bool, rule: Str) {
   if not holds { panic("expected that {rule}") }
@@ -59,7 +60,33 @@ fn one_call_past_helpers() {
   confirm(phone.members(:low_queue) == kept, "the backup and its helpers keep their places")
 }
 
+// Each disk is passed over just before its ads are ended, which moves it to another turn.
+fn one_call_past_helpers_that_move() {
+  count = 100_000
+  var phone = Manager()
+  shop = phone.start("shop", :focused)
+  backup = phone.start("backup", :working)
+  for _ in 0..count { phone.bind(backup, phone.start("cache")) }
+  for _ in 0..count {
+    disk = phone.start("disk")
+    first = phone.bind(backup, disk)
+    ads = phone.start("ads", memory: 1)
+    phone.bind(backup, ads, cap: :visible)
+    phone.bind(ads, disk)
+    phone.unbind(first)
+    phone.bind(backup, disk)
+    phone.bind(shop, disk, cap: :background)
+  }
+
+  deadline = Clock.monotonic() + time_limit
+  reclaimed = phone.reclaim(count, sparing: backup)
+  confirm(Clock.monotonic() < deadline, "the call doesn't pass the caches again for each disk")
+  confirm(reclaimed.shortfall == 0, "enough is freed")
+  confirm(reclaimed.ended.all(ended => ended.name == "ads"), "just the ads are ended")
+}
+
 fn main() {
+  one_call_past_helpers_that_move()
   many_calls()
   many_calls_with_helpers()
   one_call_past_helpers()
