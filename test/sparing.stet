@@ -1,6 +1,7 @@
 // Spares one process among a million. Each case takes about a second, and would never finish if
 // every ending went through all that has been passed over.
 import importance { Manager, ProcessId }
+import random
 
 const size = 1_000_000
 const time_limit = 5s
@@ -85,7 +86,54 @@ fn one_call_past_helpers_that_move() {
   confirm(reclaimed.ended.all(ended => ended.name == "ads"), "just the ads are ended")
 }
 
+// Adds a helper of the backup, and a service that may be ended, which binds that helper. The other
+// steps are drawn, and decide what turn each has and where the ending moves the helper.
+fn add_tangle(edit phone: Manager, edit rng: random.Rng, shop: ProcessId, backup: ProcessId) {
+  helper = phone.start("helper")
+  service = phone.start("service", memory: 1)
+  var binding = phone.bind(backup, helper)
+  phone.bind(if rng.chance(0.5) { shop } else { backup }, service, cap: :background)
+  phone.bind(service, helper)
+  for _ in 0..4 {
+    match rng.below(5) {
+      0..=1 => {
+        phone.unbind(binding)
+        binding = phone.bind(backup, helper)
+      }
+      2 => phone.bind(shop, helper, cap: :background)
+      3 => phone.bind(helper, service, cap: :visible)
+      else => {
+        shown = if rng.chance(0.5) { helper } else { service }
+        phone.set_visibility(shown, :working)
+        phone.set_visibility(shown, :hidden)
+      }
+    }
+  }
+}
+
+// Whatever the endings do to the helpers that have been passed over, a call passes the rest once.
+fn one_call_through_tangles(edit rng: random.Rng, grace_period: Int) {
+  var phone = Manager()
+  phone.set_grace_period(grace_period)
+  shop = phone.start("shop", :focused)
+  backup = phone.start("backup", :working)
+  for _ in 0..size / 2 {
+    cache = phone.start("cache")
+    if rng.chance(0.2) { phone.bind(shop, cache, cap: :background) }
+    phone.bind(backup, cache)
+  }
+
+  for _ in 0..size / 5 { add_tangle(edit phone, edit rng, shop, backup) }
+
+  deadline = Clock.monotonic() + time_limit
+  ended = phone.reclaim(size, sparing: backup).ended
+  confirm(Clock.monotonic() < deadline, "the call doesn't pass the caches again and again")
+  confirm(ended.size == size / 5 and ended.all(each => each.name == "service"), "just services go")
+}
+
 fn main() {
+  var rng = random.new(1)
+  for grace_period in [0, 5000] { one_call_through_tangles(edit rng, grace_period) }
   one_call_past_helpers_that_move()
   many_calls()
   many_calls_with_helpers()
