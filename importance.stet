@@ -8,7 +8,6 @@ part rules, proofs/rules_hold
 import ./core/holds { Holds, Terms }
 import ./core/ranking { Graph }
 import ./core/ranks
-import ./core/roster { Roster }
 import ./core/schedule { Schedule }
 import ./core/slots { Handle, Slots, put }
 import ./core/sparing { Sparing, is_for_helpers }
@@ -228,7 +227,7 @@ pub fn Manager.stop(edit self, process: ProcessId) -> ignorable Bool {
   }
 
   // A call that spares a process relies on these to carry on from where it was.
-  claim @schedule.roster.keeps_order(old @schedule.roster)
+  claim @schedule.roster.passes_no_more(old @schedule.roster)
   claim if result {
     not @graph.has(process.handle.slot)
       and @graph.keeps_processes(old @graph, but: process.handle.slot)
@@ -255,11 +254,7 @@ pub fn Manager.stop(edit self, process: ProcessId) -> ignorable Bool {
 
   @recomputed += @graph.touched.size
   @schedule.follow(@graph)
-  spec followed = @schedule.roster
   @schedule.remove(slot)
-
-  // A removal moves nobody else, so the two steps together keep the order.
-  proof order_is_kept_by_both(old @schedule.roster, followed, @schedule.roster, slot)
   @process_slots.release(slot)
   true
 }
@@ -635,7 +630,9 @@ pub fn Manager.reclaim(
   }
 
   var search: Sparing? = none
-  if sparing is some(spared) and @has(spared) { search = Sparing(spared.handle.slot) }
+  if sparing is some(spared) and @has(spared) {
+    search = Sparing.start(spared.handle.slot, edit @schedule)
+  }
 
   var ended = List<Ended>(), freed = 0
   while freed < wanted and @next_to_reclaim(edit search) is some(process) {
@@ -727,13 +724,13 @@ fn end_after(now: Int, duration: Int) -> Int? {
   if lasts > 0 { now + lasts } else { none }
 }
 
-fn Manager.next_to_reclaim(self, edit search: Sparing?) -> ProcessId? {
+fn Manager.next_to_reclaim(edit self, edit search: Sparing?) -> ProcessId? {
   proved require if search is some(sparing) { @can_resume(sparing) }
 
   claim search?.spared == (old search)?.spared
-  claim if search is some(sparing) {
-    @can_resume(sparing) and sparing.is_at_marks(@schedule.roster)
-  }
+  claim identical(self, Manager { ..old self, schedule: @schedule })
+    and @schedule.keeps_places(old @schedule)
+  claim if search is some(sparing) { @can_resume(sparing) }
 
   claim if result is some(process) {
     @is_least_important(process)
@@ -747,7 +744,7 @@ fn Manager.next_to_reclaim(self, edit search: Sparing?) -> ProcessId? {
   }
 
   edit sparing = search else return @next_to_end()
-  slot = sparing.next_to_end(@graph, @schedule.roster) else {
+  slot = sparing.next_to_end(@graph, edit @schedule) else {
     proof all_that_is_kept_stays(self, sparing)
     return none
   }

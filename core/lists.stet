@@ -70,6 +70,16 @@ pub fn Lists.after(self, item: u32) -> u32? {
   unless_end(@links[item].next)
 }
 
+pub fn Lists.before(self, list: Int, item: u32) -> u32? {
+  proved require list != nowhere and @home(item) == list
+
+  claim if result is some(previous) {
+    @home(previous) == list and previous != item and @is_left(previous, item)
+  }
+
+  if item == @firsts[list] { none } else { @links[item].previous }
+}
+
 fn unless_end(item: u32) -> u32? {
   if item == end { none } else { item }
 }

@@ -7,9 +7,19 @@ import ./ranks { Rank, rank_count }
 import ./slots { put }
 
 const turn_count = Turn.all.size
-pub const list_count = rank_count * turn_count
+const list_count = rank_count * turn_count
 
-pub type Roster { lists: Lists, list_of: List<u8> = [] }
+pub type Roster {
+  lists: Lists,
+  list_of: List<u8> = [],
+
+  // For each list, the last process that a call for memory has passed over. Processes only join a
+  // list at its end, so the call can carry on from there. If that one leaves, its mark steps back.
+  marks: [u32?; list_count] = [none; list_count],
+}
+  claim every list, mark in @marks {
+    if mark is some(process) { @lists.home(process) == list }
+  }
   claim @lists.list_count() == list_count and @lists.item_count() == @list_of.size
   claim every process, list in @list_of {
     @lists.home(process) == list or @lists.home(process) == nowhere
@@ -41,9 +51,11 @@ pub fn Roster.update(edit self, process: u32, rank: Rank, turn: Turn) {
   proved require @has(process)
 
   claim @place(process) == list_for(rank, turn) and @keeps_others(old self, process)
-  claim @keeps_order(old self)
+  claim @passes_no_more(old self)
 
   list = list_for(rank, turn)
+  if list == @list_of[process] { return }
+  @unmark(process)
   @lists.move(process, @list_of[process], list)
   @list_of[process] = list
 }
@@ -51,9 +63,17 @@ pub fn Roster.update(edit self, process: u32, rank: Rank, turn: Turn) {
 pub fn Roster.remove(edit self, process: u32) {
   proved require @has(process)
 
-  claim not @has(process) and @keeps_others(old self, process) and @keeps_order(old self)
+  claim not @has(process) and @keeps_others(old self, process) and @passes_no_more(old self)
 
+  @unmark(process)
   @lists.remove(@list_of[process], process)
+}
+
+fn Roster.unmark(edit self, process: u32) {
+  proved require @has(process)
+
+  list = @list_of[process]
+  if @marks[list] == process { @marks[list] = @lists.before(list, process) }
 }
 
 pub fn Roster.members(self, rank: Rank) -> List<u32> {
@@ -88,15 +108,35 @@ pub fn Roster.next_to_end(self) -> u32? {
   none
 }
 
-pub fn Roster.is_in(self, process: u32, list: Int) -> Bool { @list_of[process] == list }
+// Returns the first process in a list that hasn't been passed over.
+pub fn Roster.next_in(self, list: u8) -> u32? {
+  claim if result is some(process) {
+    @place(process) == list and @is_next(process)
+  } else {
+    every other: u32 { @place(other) != list or @is_passed(other) }
+  }
 
-// These two go through one list, in order.
-pub fn Roster.first(self, list: Int) -> u32? { @lists.first(list) }
+  if @marks[list] is some(mark) { @lists.after(mark) } else { @lists.first(list) }
+}
 
-pub fn Roster.after(self, process: u32) -> u32? {
-  proved require @has(process)
+// Passes over the process that `next_in` gives. It keeps its place.
+pub fn Roster.pass_over(edit self, process: u32) {
+  proved require @is_next(process)
 
-  @lists.after(process)
+  claim every other: u32 {
+    @place(other) == (old self).place(other)
+      and (other == process or not @is_passed(other) or (old self).is_passed(other))
+  }
+
+  @marks[@list_of[process]] = process
+}
+
+pub fn Roster.forget_passed(edit self) {
+  claim every process: u32 {
+    @place(process) == (old self).place(process) and not @is_passed(process)
+  }
+
+  @marks = [none; list_count]
 }
 
 // The number of the list that a process is in.
@@ -104,10 +144,21 @@ pub spec fn Roster.place(self, process: u32) -> Int { @lists.home(process) }
 
 pub spec fn Roster.has(self, process: u32) -> Bool { @place(process) != nowhere }
 
-// Whether a walk through one list that's about to visit `next` has yet to visit a process.
-pub spec fn Roster.is_left(self, next: u32?, process: u32) -> Bool { @lists.is_left(next, process) }
+// Whether a process is at or ahead of its list's mark.
+pub spec fn Roster.is_passed(self, process: u32) -> Bool {
+  @marks.get(@place(process)) is some(some(mark)) and @lists.is_left(process, mark)
+}
 
-pub spec fn Roster.keeps_order(self, before: Roster) -> Bool { @lists.keeps_order(before.lists) }
+// All that's ahead of this process in its list has been passed over.
+pub spec fn Roster.is_next(self, process: u32) -> Bool {
+  @has(process) and every ahead: u32 {
+    ahead == process or not @lists.is_left(ahead, process) or @is_passed(ahead)
+  }
+}
+
+pub spec fn Roster.passes_no_more(self, before: Roster) -> Bool {
+  every process: u32 { not @is_passed(process) or before.is_passed(process) }
+}
 
 spec fn Roster.keeps_others(self, before: Roster, process: u32) -> Bool {
   every other: u32 { other == process or @place(other) == before.place(other) }

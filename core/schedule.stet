@@ -31,6 +31,14 @@ pub fn Schedule.remove(edit self, process: u32) {
   @changes.remove(process)
 }
 
+pub fn Schedule.pass_over(edit self, process: u32) {
+  proved require @roster.is_next(process)
+
+  @roster.pass_over(process)
+}
+
+pub fn Schedule.forget_passed(edit self) { @roster.forget_passed() }
+
 pub fn Schedule.pop_move(edit self) -> (u32, Move)? { @changes.pop() }
 
 // Catches up with the graph's latest change. This waits until the graph has settled, so a rank that
@@ -41,12 +49,12 @@ pub fn Schedule.follow(edit self, graph: Graph) {
   proved require @matches_except(graph, graph.touched, graph.requeued)
 
   claim @matches_except(graph, [], []) and @keeps_members(old self)
-  claim @roster.keeps_order(old @roster)
+  claim @roster.passes_no_more(old @roster)
 
   for at, process in graph.touched {
     invariant @matches_except(graph, graph.touched[at..], graph.requeued)
       and @keeps_members(old self)
-    invariant @moves_once(old self, graph)
+    invariant @roster.passes_no_more(old @roster)
 
     rank = graph.standing(process).rank
     @roster.update(process, rank, graph.turn(process))
@@ -55,7 +63,7 @@ pub fn Schedule.follow(edit self, graph: Graph) {
 
   for at, process in graph.requeued {
     invariant @matches_except(graph, [], graph.requeued[at..]) and @keeps_members(old self)
-    invariant @moves_once(old self, graph)
+    invariant @roster.passes_no_more(old @roster)
 
     @roster.update(process, graph.standing(process).rank, graph.turn(process))
   }
@@ -94,19 +102,16 @@ pub spec fn Schedule.reported(self, process: u32) -> Placement? {
   if @changes.moves.get(process) is some(move) { move.before } else { none }
 }
 
+// Nothing differs but who has been passed over.
+pub spec fn Schedule.keeps_places(self, before: Schedule) -> Bool {
+  identical(@changes, before.changes)
+    and every process: u32 { @roster.place(process) == before.roster.place(process) }
+}
+
 spec fn Schedule.keeps_members(self, before: Schedule) -> Bool {
   every process: u32 {
     @roster.has(process) == before.roster.has(process)
       and @lacks(process) == before.lacks(process)
       and @reported(process) == before.reported(process)
-  }
-}
-
-// A process that has left its list has gone where the graph says, so it won't come back at the end.
-spec fn Schedule.moves_once(self, before: Schedule, graph: Graph) -> Bool {
-  @roster.keeps_order(before.roster) and every process: u32 {
-    @roster.place(process) == before.roster.place(process)
-      or (process < graph.nodes.size
-        and @roster.place(process) == list_for(graph.standing(process).rank, graph.turn(process)))
   }
 }

@@ -3,7 +3,8 @@
 // on a helper of an app in that chain.
 
 import ./ranking { Graph, Turn, Use }
-import ./roster { Roster, list_count, list_for }
+import ./roster { Roster, list_for }
+import ./schedule { Schedule }
 
 pub type Sparing {
   pub readonly spared: u32,
@@ -14,72 +15,50 @@ pub type Sparing {
   // The apps among it and those clients, and their helpers. Most calls never reach the turn of a
   // client or a helper, so each set is only found then. Ending any other process changes neither.
   apps_and_helpers: Set<u32>? = none,
-
-  // For each of the roster's lists, the last process that was passed over. Processes only join a
-  // list at its end, so the next search can start there, and needn't pass every helper again.
-  marks: [u32?; list_count] = [none; list_count],
 }
 
-pub fn Sparing.new(spared: u32) -> Sparing { Sparing { spared } }
+pub fn Sparing.start(spared: u32, edit schedule: Schedule) -> Sparing {
+  schedule.forget_passed()
+  Sparing { spared }
+}
 
 // Returns the first process of the lowest rank that needn't be kept.
-pub fn Sparing.next_to_end(edit self, graph: Graph, roster: Roster) -> u32? {
-  proved require follows(roster, graph) and @fits(graph) and @has_sound_marks(roster)
+pub fn Sparing.next_to_end(edit self, graph: Graph, edit schedule: Schedule) -> u32? {
+  proved require schedule.matches(graph) and @fits(graph) and @keeps_passed(schedule.roster)
 
-  claim @spared == old @spared
-    and @fits(graph)
-    and @has_sound_marks(roster)
-    and @is_at_marks(roster)
+  claim @spared == old @spared and @fits(graph) and @keeps_passed(schedule.roster)
+  claim schedule.keeps_places(old schedule)
   claim if result is some(process) {
     graph.has(process)
       and not @is_kept(process)
       and (every other: u32 {
         if graph.has(other) { graph.level(process) <= graph.level(other) }
       })
-      and @keeps_all_before(roster, roster.place(process))
+      and @keeps_all_before(schedule.roster, schedule.roster.place(process))
       and @is_ready_for(graph, graph.turn(process))
   } else {
     any lowest: u32 {
-      @is_kept(lowest) and @keeps_all_before(roster, (graph.level(lowest) + 1) * Turn.all.size)
+      @is_kept(lowest)
+        and @keeps_all_before(schedule.roster, (graph.level(lowest) + 1) * Turn.all.size)
     }
   }
 
-  @drop_moved_marks(roster)
-  lowest = graph.standing(try roster.next_to_end()).rank
+  lowest = graph.standing(try schedule.roster.next_to_end()).rank
   for at, turn in Turn.all {
-    invariant @has_sound_marks(roster) and @is_at_marks(roster)
-    invariant @keeps_all_before(roster, Int(lowest) * Turn.all.size + at)
+    invariant @keeps_passed(schedule.roster) and schedule.keeps_places(old schedule)
+    invariant @keeps_all_before(schedule.roster, Int(lowest) * Turn.all.size + at)
 
     list = list_for(lowest, turn)
-    var next = if @marks[list] is some(mark) { roster.after(mark) } else { roster.first(list) }
-    while next is some(process) {
-      invariant @has_sound_marks(roster) and @is_at_marks(roster)
-      invariant @keeps_all_before(roster, list)
-      invariant if next is some(ahead) { roster.place(ahead) == list }
-      invariant every other: u32 {
-        if roster.place(other) == list { @is_kept(other) or roster.is_left(next, other) }
-      }
+    while schedule.roster.next_in(list) is some(process) {
+      invariant @keeps_passed(schedule.roster) and schedule.keeps_places(old schedule)
+      invariant @keeps_all_before(schedule.roster, list)
 
       if not @keeps(graph, process, turn) { return process }
-      @marks[list] = process
-      next = roster.after(process)
+      schedule.pass_over(process)
     }
   }
 
   none
-}
-
-fn Sparing.drop_moved_marks(edit self, roster: Roster) {
-  proved require every mark in @marks {
-    if mark is some(process) { roster.has(process) }
-  }
-
-  claim identical(self, Sparing { ..old self, marks: @marks }) and @is_at_marks(roster)
-  claim every list, mark in @marks { mark is none or mark == (old @marks)[list] }
-
-  for list in 0..list_count {
-    if @marks[list] is some(mark) and not roster.is_in(mark, list) { @marks[list] = none }
-  }
 }
 
 fn Sparing.keeps(edit self, graph: Graph, process: u32, turn: Turn) -> Bool {
@@ -183,30 +162,8 @@ pub spec fn Sparing.fits(self, graph: Graph) -> Bool {
   graph.has(@spared) and if @apps_and_helpers is some(found) { is_closed(graph, found, found.size) }
 }
 
-// Each mark is kept. So is all that's ahead of it, unless it has left its list.
-pub spec fn Sparing.has_sound_marks(self, roster: Roster) -> Bool {
-  every list, mark in @marks {
-    if mark is some(last) {
-      @is_kept(last) and every ahead: u32 {
-        if roster.place(last) == list and roster.is_left(ahead, last) { @is_kept(ahead) }
-      }
-    }
-  }
-}
-
-pub spec fn Sparing.is_at_marks(self, roster: Roster) -> Bool {
-  every list, mark in @marks {
-    if mark is some(last) { roster.place(last) == list }
-  }
-}
-
-spec fn follows(roster: Roster, graph: Graph) -> Bool {
-  every process: u32 {
-    roster.has(process) == graph.has(process)
-      and if graph.has(process) {
-        roster.place(process) == list_for(graph.standing(process).rank, graph.turn(process))
-      }
-  }
+pub spec fn Sparing.keeps_passed(self, roster: Roster) -> Bool {
+  every process: u32 { not roster.is_passed(process) or @is_kept(process) }
 }
 
 spec fn leads_to_helper(graph: Graph, use: Use) -> Bool {

@@ -119,22 +119,13 @@ proof fn first_in_roster_may_end(phone: Manager, process: ProcessId) {
 // ## Sparing
 
 spec fn Manager.can_resume(self, sparing: Sparing) -> Bool {
-  sparing.fits(@graph) and sparing.has_sound_marks(@schedule.roster)
-}
-
-proof fn order_is_kept_by_both(first: Roster, second: Roster, third: Roster, removed: u32) {
-  require second.keeps_order(first), third.keeps_order(second), not third.has(removed)
-  require every other: u32 {
-    other == removed or third.place(other) == second.place(other)
-  }
-
-  claim third.keeps_order(first)
+  sparing.fits(@graph) and sparing.keeps_passed(@schedule.roster)
 }
 
 // Ending a process that isn't kept changes no helper, and puts nothing ahead of a mark.
 proof fn stop_leaves_it_sound(before: Manager, after: Manager, sparing: Sparing, slot: u32) {
-  require before.can_resume(sparing), sparing.is_at_marks(before.schedule.roster)
-  require not sparing.is_kept(slot), after.schedule.roster.keeps_order(before.schedule.roster)
+  require before.can_resume(sparing)
+  require not sparing.is_kept(slot), after.schedule.roster.passes_no_more(before.schedule.roster)
   require after.graph.keeps_processes(before.graph, but: slot), not after.graph.has(slot)
   require after.graph.drops_only_those_of(before.graph, slot)
 
