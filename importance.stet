@@ -711,7 +711,7 @@ pub fn Manager.explain(self, process: ProcessId) -> Text fails NoSuchProcess {
 
 // Tells the graph what a process's visibility and holds now give it.
 inline fn update_own_rank(edit graph: Graph, slot: u32, details: Process, holds: Holds) {
-  if details.grace is some(grace) and holds.only_of(slot) == grace.serial {
+  if details.grace is some(grace) and holds.is_alone(grace.serial) {
     graph.set_own_rank(slot, :background, is_in_grace: true)
   } else {
     graph.set_own_rank(slot, holds.own_rank(slot, details.visibility.rank), is_in_grace: false)

@@ -104,13 +104,13 @@ pub fn Holds.strongest_of(self, process: u32) -> Int? {
   if holder == process { serial } else { none }
 }
 
-// Returns a process's hold if it has just one.
-pub fn Holds.only_of(self, process: u32) -> Int? {
-  claim every serial: Int { (result == serial) == @is_only_of(serial, process) }
+// Whether a hold is in force, and its process has no other.
+pub fn Holds.is_alone(self, serial: Int) -> Bool {
+  claim result == (@get(serial) is some(terms) and @is_only_of(serial, terms.process))
 
+  process = @get(serial)?.process else return false
   var walk = @by_process.iter().at_least(key_before(process))
-  (holder, _, _, serial) = (try walk.next()).key
-  if holder == process and walk.next()?.key.0 != process { serial } else { none }
+  walk.next()?.key.3 == serial and walk.next()?.key.0 != process
 }
 
 // Returns a process's holds in the order taken.

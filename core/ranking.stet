@@ -397,16 +397,22 @@ fn Graph.repair(edit self) {
 
   // No rank is too high now, and only a process that was reset can be too low.
   doubted = @touched.size
+  var has_risen = false
   for at in 0..doubted {
     invariant @follows(old self) and @is_rising() and @queues_all(rank_count - 1, 0)
     invariant every edge in @bindings.edges {
       @meets(edge) or any later in at..doubted { @touched[later] == edge.service }
     }
 
-    if @best_improvement(@touched[at]) is some(binding) { @raise_through(binding) }
+    invariant has_risen or @is_drained_above(-1)
+
+    if @best_improvement(@touched[at]) is some(binding) {
+      @raise_through(binding)
+      has_risen = true
+    }
   }
 
-  @spread()
+  if has_risen { @spread() }
 }
 
 fn Graph.settle_doubts(edit self) {
