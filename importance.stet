@@ -10,7 +10,7 @@ import ./core/ranking { Graph }
 import ./core/ranks
 import ./core/schedule { Schedule }
 import ./core/slots { Handle, Slots, put }
-import ./core/sparing { Sparing, is_for_helpers }
+import ./core/sparing { Sparing, is_app_in_chain, is_equal_in_chain, is_for_helpers }
 
 // From least to most important: :unneeded, :background, :perceptible, :visible and :focused.
 pub type Rank = ranks.Rank
@@ -232,6 +232,7 @@ pub fn Manager.stop(edit self, process: ProcessId) -> ignorable Bool {
     not @graph.has(process.handle.slot)
       and @graph.keeps_processes(old @graph, but: process.handle.slot)
       and @graph.drops_only_those_of(old @graph, process.handle.slot)
+      and @graph.keeps_chains_without(old @graph, process.handle.slot)
   }
 
   if not @has(process) { return false }
@@ -592,6 +593,17 @@ pub fn Manager.reclaim(
   claim if sparing is some(spared) { @has(spared) == (old self).has(spared) }
   claim if sparing is some(spared) and @has(spared) { @level(spared) == (old self).level(spared) }
 
+  // Its chain keeps the same processes. None of them is ended, and nor is a helper of an app there.
+  claim if sparing is some(spared) {
+    every member: ProcessId {
+      @is_in_chain(member, spared) == (old self).is_in_chain(member, spared)
+    }
+  }
+
+  claim before Manager.stop(manager, process) {
+    if sparing is some(spared) { not manager.is_kept_with(process, spared) }
+  }
+
   claim result.shortfall == max(wanted - result.ended.sum(each => each.memory), 0)
   claim every each in result.ended { not each.rank.outranks(up_to) }
 
@@ -640,7 +652,9 @@ pub fn Manager.reclaim(
     invariant @keeps_details(old self, but: none) and @revives_nothing(old self)
     invariant every each in ended { (old self).has_holds(each.process, each.cut_short) }
     invariant if search is some(going) {
-      sparing == @holder(going.spared) and @can_resume(going)
+      sparing == @holder(going.spared)
+        and @can_resume(going)
+        and @graph.keeps_chain(old @graph, going.spared)
     } else {
       if sparing is some(spared) { (old self).visibility(spared) is none }
     }
@@ -665,6 +679,13 @@ pub fn Manager.chain(self, process: ProcessId) -> Chain fails NoSuchProcess {
   claim fails == not @has(process)
   claim if succeeds { @is_real_chain(result, process) }
   claim if succeeds and @earns_alone(process, @level(process)) { result.links.is_empty() }
+  claim if succeeds {
+    every member: ProcessId {
+      @is_in_chain(member, process)
+        == (result.source == member or any link in result.links { link.service == member })
+    }
+  }
+
   claim terminates
 
   var slot = @slot_of(process), links = List<Link>()
@@ -675,6 +696,11 @@ pub fn Manager.chain(self, process: ProcessId) -> Chain fails NoSuchProcess {
       and (links.first()?.service else @holder(slot)) == process
     invariant every at, link in links {
       @is_real_link(if at == links.size - 1 { @holder(slot) } else { links[at + 1].service }, link)
+    }
+
+    invariant every member: ProcessId {
+      @is_in_chain(member, process)
+        == (@is_in_chain(member, @holder(slot)) or any link in links { link.service == member })
     }
 
     invariant links.is_empty() or @graph.standing(process.handle.slot).support is not none
@@ -735,7 +761,10 @@ fn Manager.next_to_reclaim(edit self, edit search: Sparing?) -> ProcessId? {
   claim if result is some(process) {
     @is_least_important(process)
       and not @is_helper(process)
-      and if search is some(sparing) { not sparing.is_kept(process.handle.slot) }
+      and if search is some(sparing) {
+        not sparing.is_kept(process.handle.slot)
+          and not @is_kept_with(process, @holder(sparing.spared))
+      }
   } else {
     every process: ProcessId {
       not @has(process)

@@ -234,6 +234,11 @@ pub spec fn Manager.reports(self, before: Manager, changes: [Change]) -> Bool {
 
 // ## Chains
 
+// Whether a member is in the chain that a process has now, which includes that process.
+pub spec fn Manager.is_in_chain(self, member: ProcessId, process: ProcessId) -> Bool {
+  @has(member) and @has(process) and @graph.is_in_chain(member.handle.slot, process.handle.slot)
+}
+
 // The chain starts at a process that has its rank with no client's help, and ends at this one.
 pub spec fn Manager.is_real_chain(self, chain: Chain, process: ProcessId) -> Bool {
   @visibility(chain.source) == chain.visibility
@@ -314,12 +319,20 @@ pub spec fn Manager.is_least_important(self, process: ProcessId) -> Bool {
   @has(process) and every other: ProcessId { not @has(other) or @level(process) <= @level(other) }
 }
 
+// The process is in the spared one's chain. Or else an app in that chain depends on it, and it's
+// hidden with no hold but grace.
+pub spec fn Manager.is_kept_with(self, process: ProcessId, spared: ProcessId) -> Bool {
+  @is_in_chain(process, spared)
+    or ((not @is_app(process) or @is_in_grace(process)) and any app: ProcessId {
+      @is_in_chain(app, spared)
+        and @is_app(app)
+        and any links: Int { @depends_on(app, process, links) }
+    })
+}
+
 // The process can't be ended while the spared one remains.
 pub spec fn Manager.stays_with(self, process: ProcessId, spared: ProcessId) -> Bool {
-  @has(spared)
-    and (process == spared
-      or @level(process) > @level(spared)
-      or (@is_app(spared) and @is_helper(process)))
+  @has(spared) and (@level(process) > @level(spared) or @is_kept_with(process, spared))
 }
 
 // These processes existed and have gone, as have their bindings, and nothing else has changed.

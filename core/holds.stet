@@ -110,6 +110,12 @@ pub fn Holds.is_alone(self, serial: Int) -> Bool {
 
   process = @get(serial)?.process else return false
   var walk = @by_process.iter().at_least(key_before(process))
+  spec ahead = walk.entries()
+  prove ahead.size > 0 and ahead[0].key.0 == process and @is_of(ahead[0].key.3, process)
+  prove if ahead.size > 1 and ahead[1].key.0 == process {
+    @is_of(ahead[1].key.3, process) and ahead[0].key.3 != ahead[1].key.3
+  }
+
   walk.next()?.key.3 == serial and walk.next()?.key.0 != process
 }
 

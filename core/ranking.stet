@@ -8,7 +8,7 @@
 // doubts remain do the reset ones take the best offer that's left, so the members of a cycle can't
 // vouch for each other.
 
-part ranking_invariants
+part ranking_invariants, ranking_chains
 
 import ./bindings { Bindings, Edge }
 import ./ranks { Rank, passed_rank, rank_count }
@@ -186,11 +186,13 @@ pub fn Graph.remove_process(edit self, process: u32) {
 
   claim @is_at_rest() and @lists_moves(old self) and not @has(process)
   claim @keeps_processes(old self, but: process) and @drops_only_those_of(old self, process)
+  claim @keeps_chains_without(old self, process)
 
   @begin_change()
   @drop_incoming(process)
   @nodes[process].own_rank = :unneeded
   @reset(process)
+  spec doubting = self
   @repair()
 
   // These pass nothing now, so they support nobody.
@@ -203,6 +205,7 @@ pub fn Graph.remove_process(edit self, process: u32) {
   }
 
   @present = proof_only(@present.with_item_at(process, false))
+  proof removal_keeps_other_chains(old self, doubting, self, process)
 }
 
 fn Graph.begin_change(edit self) {
@@ -302,6 +305,7 @@ fn Graph.raise_through(edit self, binding: u32) {
   claim @follows(old self) and @is_rising() and @rises_from(old self, offered)
   claim @level(edge.service) >= offered
   claim if Int(edge.passed) == offered { @is_current(binding) }
+  claim @only_raises(old self)
 
   service = @bindings.edges[binding].service
   current = @standing(service)
@@ -324,15 +328,16 @@ fn Graph.raise(edit self, process: u32, standing: Standing) {
 fn Graph.spread(edit self) {
   proved require @is_rising() and @meets_all() and @queues_all(rank_count - 1, 0)
 
-  claim @follows(old self) and @is_settled() and @is_drained_above(-1)
+  claim @follows(old self) and @is_settled() and @is_drained_above(-1) and @only_raises(old self)
 
   for at, rank in reverse Rank.all {
     // A binding only lags behind its client while that client is in a queue that's yet to be done.
-    invariant @queues_all(at - 1, 0) and @is_drained_above(at - 1)
+    invariant @queues_all(at - 1, 0) and @is_drained_above(at - 1) and @only_raises(old self)
 
     var done = 0
     while done < @risen[Int(rank)].size {
       invariant @follows(old self) and @is_rising() and @meets_all()
+      invariant @only_raises(old self)
       invariant done >= 0 and @queues_all(at, done) and @is_drained_above(at)
 
       process = @risen[Int(rank)][done]
@@ -352,10 +357,13 @@ fn Graph.raise_services(edit self, client: u32, rank: Rank) {
     if edge.client == client { @is_current(binding) }
   }
 
+  claim @only_raises(old self)
+
   var next = @bindings.first_from(client)
   while next is some(binding) {
     invariant @follows(old self) and @is_rising() and @meets_all()
     invariant @rises_from(old self, Int(rank)) and @level(client) == Int(rank)
+    invariant @only_raises(old self)
     invariant if next is some(ahead) { @bindings.is_from(ahead, client) }
     invariant every other, edge in @bindings.edges {
       if edge.client == client { @is_current(other) or @bindings.is_left(next, other) }
@@ -391,7 +399,7 @@ fn Graph.next_doubt(edit self) -> Doubt? {
 fn Graph.repair(edit self) {
   proved require @is_falling(none, none) and @is_drained_above(-1)
 
-  claim @follows(old self) and @is_at_rest()
+  claim @follows(old self) and @is_at_rest() and @lowers_only_the_doubtful(old self)
 
   @settle_doubts()
 
@@ -405,6 +413,7 @@ fn Graph.repair(edit self) {
     }
 
     invariant has_risen or @is_drained_above(-1)
+    invariant @lowers_only_the_doubtful(old self)
 
     if @best_improvement(@touched[at]) is some(binding) {
       @raise_through(binding)
@@ -419,10 +428,12 @@ fn Graph.settle_doubts(edit self) {
   proved require @is_falling(none, none)
 
   claim @follows(old self) and @is_falling(none, none) and @doubts.is_empty()
+  claim @disturbs_only_the_doubtful(old self)
 
   // The strongest goes first, so whatever is stronger than it is known to be sound.
   while @next_doubt() is some(doubt) {
     invariant @follows(old self) and @is_falling(none, none)
+    invariant @disturbs_only_the_doubtful(old self)
 
     @settle(doubt)
   }
@@ -431,7 +442,7 @@ fn Graph.settle_doubts(edit self) {
 fn Graph.settle(edit self, doubt: Doubt) {
   proved require @can_reset(doubt.process) and @is_cut_off(doubt, none)
 
-  claim @follows(old self) and @is_falling(none, none)
+  claim @follows(old self) and @is_falling(none, none) and @disturbs_only(old self, doubt.process)
 
   if @search_offers(doubt) is some(binding) {
     @bindings.skip_to(binding)  // Otherwise every search would pass the same weak offers.
@@ -505,12 +516,13 @@ fn Graph.reset(edit self, process: u32) {
   proved require @can_reset(process)
 
   claim @follows(old self) and @is_falling(none, none) and @touched.has(process)
+  claim @disturbs_only(old self, process)
 
   rank = @nodes[process].own_rank
   @assign(process, Standing { rank })
   var next = @bindings.first_from(process)
   while next is some(binding) {
-    invariant @follows(old self) and @is_falling(next, none)
+    invariant @follows(old self) and @is_falling(next, none) and @disturbs_only(old self, process)
     invariant @standing(process) == Standing { rank } and @touched.has(process)
     invariant if next is some(ahead) { @bindings.is_from(ahead, process) }
 

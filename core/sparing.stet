@@ -2,7 +2,7 @@
 // the choice is only ever among the least important, and never falls on a process in its chain, or
 // on a helper of an app in that chain.
 
-import ./ranking { Graph, Turn, Use }
+import ./ranking { Graph, Standing, Turn, Use }
 import ./roster { Roster, list_for }
 import ./schedule { Schedule }
 
@@ -24,18 +24,20 @@ pub fn Sparing.start(spared: u32, edit schedule: Schedule) -> Sparing {
 
 // Returns the first process of the lowest rank that needn't be kept.
 pub fn Sparing.next_to_end(edit self, graph: Graph, edit schedule: Schedule) -> u32? {
-  proved require schedule.matches(graph) and @fits(graph) and @keeps_passed(schedule.roster)
+  proved require graph.is_settled()
+    and schedule.matches(graph)
+    and @fits(graph)
+    and @keeps_passed(schedule.roster)
 
   claim @spared == old @spared and @fits(graph) and @keeps_passed(schedule.roster)
   claim schedule.keeps_places(old schedule)
   claim if result is some(process) {
     graph.has(process)
-      and not @is_kept(process)
       and (every other: u32 {
         if graph.has(other) { graph.level(process) <= graph.level(other) }
       })
       and @keeps_all_before(schedule.roster, schedule.roster.place(process))
-      and @is_ready_for(graph, graph.turn(process))
+      and @is_ready_for(graph, process, graph.turn(process))
   } else {
     any lowest: u32 {
       @is_kept(lowest)
@@ -45,12 +47,16 @@ pub fn Sparing.next_to_end(edit self, graph: Graph, edit schedule: Schedule) -> 
 
   lowest = graph.standing(try schedule.roster.next_to_end()).rank
   for at, turn in Turn.all {
-    invariant @keeps_passed(schedule.roster) and schedule.keeps_places(old schedule)
+    invariant @fits(graph)
+      and @keeps_passed(schedule.roster)
+      and schedule.keeps_places(old schedule)
     invariant @keeps_all_before(schedule.roster, Int(lowest) * Turn.all.size + at)
 
     list = list_for(lowest, turn)
     while schedule.roster.next_in(list) is some(process) {
-      invariant @keeps_passed(schedule.roster) and schedule.keeps_places(old schedule)
+      invariant @fits(graph)
+        and @keeps_passed(schedule.roster)
+        and schedule.keeps_places(old schedule)
       invariant @keeps_all_before(schedule.roster, list)
 
       if not @keeps(graph, process, turn) { return process }
@@ -62,6 +68,15 @@ pub fn Sparing.next_to_end(edit self, graph: Graph, edit schedule: Schedule) -> 
 }
 
 fn Sparing.keeps(edit self, graph: Graph, process: u32, turn: Turn) -> Bool {
+  proved require graph.is_settled() and @fits(graph)
+
+  claim @spared == old @spared and @fits(graph) and (not result or @is_kept(process))
+  claim every other: u32 {
+    if (old self).is_kept(other) { @is_kept(other) }
+  }
+
+  claim result or @is_ready_for(graph, process, turn)
+
   if process == @spared { return true }
   if graph.standing(process).rank != graph.standing(@spared).rank { return false }
   if @clients is none { @clients = equals_in_chain(graph, @spared) }
@@ -70,41 +85,66 @@ fn Sparing.keeps(edit self, graph: Graph, process: u32, turn: Turn) -> Bool {
 
   // By a helper's turn, the apps ahead of it have gone, so only those in the chain can need it.
   if @apps_and_helpers is none and is_for_helpers(turn) {
-    var apps = clients.filter(client => is_app(graph, client))
-    if is_app(graph, @spared) { apps.add(@spared) }
-    @apps_and_helpers = with_helpers(graph, apps)
+    @apps_and_helpers = find_apps_and_helpers(graph, @spared, clients)
   }
 
   @apps_and_helpers is some(found) and found.has(process)
 }
 
 // Returns the others in a process's chain that have the same rank as it.
-fn equals_in_chain(graph: Graph, process: u32) -> Set<u32> {
-  var found = Set<u32>(), standing = graph.standing(process)
-  while standing.depth > 0 and standing.support is some(support) {
-    client = graph.bindings.edges[support].client
-    found.add(client)
-    standing = graph.standing(client)
+fn equals_in_chain(graph: Graph, spared: u32) -> Set<u32> {
+  proved require graph.is_settled() and graph.has(spared)
+
+  claim are_equals_in_chain(graph, spared, result)
+
+  var found = Set<u32>(), last = spared
+  while graph.standing(last) is Standing { support: some(support), depth: 1.., .. } {
+    invariant graph.has(last) and graph.level(last) == graph.level(spared)
+    invariant last == spared or found.has(last)
+    invariant graph.weakness(last) <= graph.weakness(spared)
+    invariant every other: u32 {
+      if found.has(other) { other != spared and is_equal_in_chain(graph, spared, other) }
+    }
+
+    invariant every other: u32 {
+      graph.is_in_chain(other, spared)
+        == (other == spared or found.has(other) or graph.is_in_chain(other, last))
+    }
+
+    prove graph.is_justified(last)
+    last = graph.bindings.edges[support].client
+    found.add(last)
+  }
+
+  prove graph.is_justified(last)
+  prove every other: u32 {
+    if other != last and graph.is_in_chain(other, last) { graph.level(other) > graph.level(last) }
+  } by {
+    if graph.supporter(last) is some(client) { ranking.chain_ranks_as_high(graph, other, client) }
   }
 
   found
 }
 
-// Returns some apps, and what they reach through bindings with no cap. This stops at any other app
-// that isn't in grace, which may be ended, and whose helpers are safe until then.
-fn with_helpers(graph: Graph, apps: Set<u32>) -> Set<u32> {
-  claim is_reached(graph, apps, result) and is_closed(graph, result, result.size)
+// Returns the apps among the spared process and its clients, and what they reach through bindings
+// with no cap. This stops at any other app that isn't in grace, which may be ended, and whose
+// helpers are safe until then.
+fn find_apps_and_helpers(graph: Graph, spared: u32, clients: Set<u32>) -> Set<u32> {
+  proved require graph.has(spared) and are_equals_in_chain(graph, spared, clients)
 
-  var found = copy apps, done = 0
+  claim is_reached(graph, spared, result) and is_closed(graph, result, result.size)
+
+  var found = clients.filter(client => is_app(graph, client)), done = 0
+  if is_app(graph, spared) { found.add(spared) }
   while done < found.size {
     // Only helpers have been found, and the bindings of those that are done lead to no more.
-    invariant is_reached(graph, apps, found) and is_closed(graph, found, done)
+    invariant is_reached(graph, spared, found) and is_closed(graph, found, done)
 
     client = found.key_at(done)
     var next = graph.bindings.first_from(client)
     while next is some(binding) {
       invariant done < found.size and found.position(client) == done
-      invariant is_reached(graph, apps, found) and is_closed(graph, found, done)
+      invariant is_reached(graph, spared, found) and is_closed(graph, found, done)
       invariant if next is some(ahead) { graph.bindings.is_from(ahead, client) }
       invariant every other: u32 {
         if graph.use(other) is some(use) and use.client == client and leads_to_helper(graph, use) {
@@ -136,9 +176,11 @@ pub fn is_for_helpers(turn: Turn) -> Bool {
 // ## Terms for the claims
 
 pub spec fn Sparing.is_kept(self, process: u32) -> Bool {
-  process == @spared
-    or (@clients is some(clients) and clients.has(process))
-    or (@apps_and_helpers is some(found) and found.has(process))
+  process == @spared or (@clients is some(clients) and clients.has(process)) or @has_found(process)
+}
+
+pub spec fn Sparing.has_found(self, process: u32) -> Bool {
+  @apps_and_helpers is some(found) and found.has(process)
 }
 
 // How many processes were found before a helper.
@@ -152,14 +194,38 @@ pub spec fn Sparing.keeps_all_before(self, roster: Roster, list: Int) -> Bool {
   }
 }
 
-// The helpers have been found, if there may be any in this turn.
-pub spec fn Sparing.is_ready_for(self, graph: Graph, turn: Turn) -> Bool {
-  @apps_and_helpers is not none or not is_for_helpers(turn) or graph.own_rank(@spared) == :unneeded
+// The process ranks apart from the spared one. Or else it isn't kept, though all has been found
+// that could be in its turn.
+pub spec fn Sparing.is_ready_for(self, graph: Graph, process: u32, turn: Turn) -> Bool {
+  graph.level(process) != graph.level(@spared)
+    or (not @is_kept(process)
+      and @clients is not none
+      and (@apps_and_helpers is not none or not is_for_helpers(turn)))
 }
 
-// The spared process exists, and any helpers that were found are just the ones that it has now.
+// The spared process exists, and any clients and helpers that were found are just those it has now.
 pub spec fn Sparing.fits(self, graph: Graph) -> Bool {
-  graph.has(@spared) and if @apps_and_helpers is some(found) { is_closed(graph, found, found.size) }
+  graph.has(@spared)
+    and (if @clients is some(clients) { are_equals_in_chain(graph, @spared, clients) })
+    and if @apps_and_helpers is some(found) {
+      is_reached(graph, @spared, found) and is_closed(graph, found, found.size)
+    }
+}
+
+pub spec fn is_equal_in_chain(graph: Graph, spared: u32, process: u32) -> Bool {
+  graph.has(process)
+    and graph.is_in_chain(process, spared)
+    and graph.level(process) == graph.level(spared)
+}
+
+spec fn are_equals_in_chain(graph: Graph, spared: u32, clients: Set<u32>) -> Bool {
+  every process: u32 {
+    clients.has(process) == (process != spared and is_equal_in_chain(graph, spared, process))
+  }
+}
+
+pub spec fn is_app_in_chain(graph: Graph, spared: u32, process: u32) -> Bool {
+  is_equal_in_chain(graph, spared, process) and graph.own_rank(process) != :unneeded
 }
 
 pub spec fn Sparing.keeps_passed(self, roster: Roster) -> Bool {
@@ -171,17 +237,18 @@ spec fn leads_to_helper(graph: Graph, use: Use) -> Bool {
     and (graph.own_rank(use.service) == :unneeded or graph.is_in_grace(use.service))
 }
 
-// The app is there, and each of the others is a helper of one that was found before it. That
-// none of those is an app follows, but an importer's proof can't find it unless it's stated.
-spec fn is_reached(graph: Graph, apps: Set<u32>, found: Set<u32>) -> Bool {
-  (every app in apps { found.has(app) })
-    and (every process: u32 {
-      if not apps.has(process) and found.has(process) {
-        graph.own_rank(process) == :unneeded or graph.is_in_grace(process)
-      }
-    })
+// The apps are there, and each of the others is a helper of one that was found before it. That
+// those can be helpers follows, but an importer's proof can't find it unless it's stated.
+spec fn is_reached(graph: Graph, spared: u32, found: Set<u32>) -> Bool {
+  (every process: u32 {
+    if is_app_in_chain(graph, spared, process) {
+      found.has(process)
+    } else if found.has(process) {
+      graph.own_rank(process) == :unneeded or graph.is_in_grace(process)
+    }
+  })
     and every process: u32 {
-      if not apps.has(process) and found.position(process) is some(at) {
+      if not is_app_in_chain(graph, spared, process) and found.position(process) is some(at) {
         any binding: u32 {
           graph.use(binding) is some(use)
             and use.service == process

@@ -56,8 +56,7 @@ internal proof fn earns_all_it_has(phone: Manager, process: ProcessId, level: In
 
 // A number that falls at each step from a process to the client that supports it.
 internal spec fn weakness(phone: Manager, process: ProcessId) -> Int {
-  node = phone.graph.nodes.get(process.handle.slot) else return 0
-  (ranks.rank_count - Int(node.standing.rank)) * (1 << 57) + node.standing.depth
+  phone.graph.weakness(process.handle.slot)
 }
 
 // What an app depends on ranks at least as high as the app, and is relied on.
@@ -94,6 +93,38 @@ spec fn is_relied_on(phone: Manager, process: ProcessId) -> Bool {
   }
 }
 
+proof fn graph_knows_grace(phone: Manager, process: ProcessId) {
+  require phone.has(process)
+
+  claim phone.is_in_grace(process) == phone.graph.is_in_grace(process.handle.slot)
+  claim phone.is_app(process) == (phone.graph.own_rank(process.handle.slot) != :unneeded)
+
+  if phone.grace(process) is some(grace) {
+    prove every serial: Int {
+      phone.holds.is_of(serial, process.handle.slot)
+        == (phone.in_force(HoldId { serial })?.process == process)
+    }
+  }
+}
+
+// The helper has to outlast this app, if it depends on it.
+spec fn Manager.must_outlast(self, helper: ProcessId, app: ProcessId) -> Bool {
+  @is_app(app) and (not @is_app(helper) or (@is_in_grace(helper) and not @is_in_grace(app)))
+}
+
+proof fn app_is_ahead(phone: Manager, app: ProcessId, helper: ProcessId, links: Int) {
+  roster = phone.schedule.roster
+
+  require phone.must_outlast(helper, app), phone.depends_on(app, helper, links)
+
+  claim roster.place(app.handle.slot) < roster.place(helper.handle.slot)
+
+  helper_keeps_up(phone, app, helper, links)
+  graph_knows_grace(phone, app)
+  graph_knows_grace(phone, helper)
+  prove phone.graph.is_justified(helper.handle.slot)
+}
+
 // A helper of the lowest rank has an app of that rank, whose turn is earlier.
 proof fn first_in_roster_may_end(phone: Manager, process: ProcessId) {
   roster = phone.schedule.roster
@@ -107,12 +138,12 @@ proof fn first_in_roster_may_end(phone: Manager, process: ProcessId) {
 
   prove every app: ProcessId {
     every links: Int {
-      if phone.is_app(app) and not phone.is_app(process) {
-        not phone.depends_on(app, process, links)
-      }
+      if phone.must_outlast(process, app) { not phone.depends_on(app, process, links) }
     }
   } by {
-    if phone.is_app(app) { helper_keeps_up(phone, app, process, links) }
+    if phone.must_outlast(process, app) and phone.depends_on(app, process, links) {
+      app_is_ahead(phone, app, process, links)
+    }
   }
 }
 
@@ -122,57 +153,130 @@ spec fn Manager.can_resume(self, sparing: Sparing) -> Bool {
   sparing.fits(@graph) and sparing.keeps_passed(@schedule.roster)
 }
 
-// Ending a process that isn't kept changes no helper, and puts nothing ahead of a mark.
+// Ending a process that isn't kept changes neither the chain nor a helper.
 proof fn stop_leaves_it_sound(before: Manager, after: Manager, sparing: Sparing, slot: u32) {
-  require before.can_resume(sparing)
+  require before.can_resume(sparing), not before.graph.is_in_chain(slot, sparing.spared)
   require not sparing.is_kept(slot), after.schedule.roster.passes_no_more(before.schedule.roster)
   require after.graph.keeps_processes(before.graph, but: slot), not after.graph.has(slot)
   require after.graph.drops_only_those_of(before.graph, slot)
+  require after.graph.keeps_chains_without(before.graph, slot)
 
-  claim after.can_resume(sparing)
+  claim after.can_resume(sparing) and after.graph.keeps_chain(before.graph, sparing.spared)
+
+  prove after.graph.keeps_chain(before.graph, sparing.spared)
+  prove every process: u32 {
+    is_equal_in_chain(after.graph, sparing.spared, process)
+      == is_equal_in_chain(before.graph, sparing.spared, process)
+  }
+
+  prove every process: u32 {
+    is_app_in_chain(after.graph, sparing.spared, process)
+      == is_app_in_chain(before.graph, sparing.spared, process)
+  }
 }
 
-// A helper of the lowest rank has an app of that rank, and only the spared one can still be ahead.
+// It's a least important process, all that's ahead of it is kept, and it wasn't found to be.
+spec fn Manager.is_chosen(self, sparing: Sparing, slot: u32) -> Bool {
+  sparing.fits(@graph)
+    and @graph.has(slot)
+    and @graph.level(slot) <= @graph.level(sparing.spared)
+    and sparing.keeps_all_before(@schedule.roster, @schedule.roster.place(slot))
+    and sparing.is_ready_for(@graph, slot, @graph.turn(slot))
+}
+
+// An app that depends on it would be ahead of it or in the chain, and so kept with its helpers.
 proof fn first_not_kept_may_end(phone: Manager, sparing: Sparing, slot: u32) {
-  roster = phone.schedule.roster
   process = phone.holder(slot)
+  spared = phone.holder(sparing.spared)
 
-  require sparing.fits(phone.graph), phone.graph.has(slot), not sparing.is_kept(slot)
-  require sparing.keeps_all_before(roster, roster.place(slot))
-  require sparing.is_ready_for(phone.graph, phone.graph.turn(slot))
+  require phone.is_chosen(sparing, slot)
 
-  claim not phone.is_helper(process)
+  claim not sparing.is_kept(slot)
+  claim not phone.is_helper(process) and not phone.is_kept_with(process, spared)
+
+  all_that_is_kept_stays(phone, sparing)
+  ranking.chain_ranks_as_high(phone.graph, slot, sparing.spared)
+  prove not phone.is_in_chain(process, spared)
+  prove every app: ProcessId {
+    every links: Int {
+      if phone.must_outlast(process, app) { not phone.depends_on(app, process, links) }
+    }
+  } by {
+    if phone.must_outlast(process, app) and phone.depends_on(app, process, links) {
+      app_is_ahead(phone, app, process, links)
+      no_kept_app_needs(phone, sparing, slot, app, links)
+    }
+  }
 
   prove every app: ProcessId {
     every links: Int {
-      if phone.is_app(app) and not phone.is_app(process) {
+      if phone.is_in_chain(app, spared)
+          and phone.is_app(app)
+          and (not phone.is_app(process) or phone.is_in_grace(process)) {
         not phone.depends_on(app, process, links)
       }
     }
   } by {
-    if phone.is_app(app) and not phone.is_app(process) and phone.depends_on(app, process, links) {
+    if phone.is_in_chain(app, spared)
+        and phone.is_app(app)
+        and (not phone.is_app(process) or phone.is_in_grace(process))
+        and phone.depends_on(app, process, links) {
+      ranking.chain_ranks_as_high(phone.graph, app.handle.slot, sparing.spared)
       helper_keeps_up(phone, app, process, links)
-      apps_ahead_are_spared(phone, sparing, slot)
-      helper_is_kept(phone, sparing, app, process, links, phone.level(process))
+      no_kept_app_needs(phone, sparing, slot, app, links)
     }
   }
 }
 
-proof fn apps_ahead_are_spared(phone: Manager, sparing: Sparing, slot: u32) {
-  roster = phone.schedule.roster
+proof fn no_kept_app_needs(
+  phone: Manager,
+  sparing: Sparing,
+  slot: u32,
+  app: ProcessId,
+  links: Int,
+) {
+  process = phone.holder(slot)
 
-  require sparing.fits(phone.graph), phone.graph.has(slot), is_for_helpers(phone.graph.turn(slot))
-  require sparing.keeps_all_before(roster, roster.place(slot))
+  require phone.is_chosen(sparing, slot), not phone.is_app(process) or phone.is_in_grace(process)
+  require phone.is_app(app),
+    sparing.is_kept(app.handle.slot),
+    phone.level(app) >= phone.graph.level(sparing.spared)
 
-  claim every app: ProcessId {
-    if phone.is_app(app) and phone.level(app) <= phone.graph.level(slot) {
-      app.handle.slot == sparing.spared
+  claim not phone.depends_on(app, process, links)
+
+  if phone.depends_on(app, process, links) {
+    helper_keeps_up(phone, app, process, links)
+    graph_knows_grace(phone, app)
+    graph_knows_grace(phone, process)
+    prove phone.graph.is_justified(slot)
+    prove is_for_helpers(phone.graph.turn(slot))
+    apps_ahead_are_found(phone, sparing, slot)
+    prove sparing.has_found(app.handle.slot)
+    helper_is_found(phone, sparing, app, process, links, phone.level(process))
+  }
+}
+
+// Each app up to this level that isn't in grace is among those that were found.
+spec fn Manager.has_found_apps(self, sparing: Sparing, level: Int) -> Bool {
+  every app: u32 {
+    if @graph.has(app)
+        and @graph.own_rank(app) != :unneeded
+        and not @graph.is_in_grace(app)
+        and @graph.level(app) <= level {
+      sparing.has_found(app)
     }
   }
 }
 
-// If the spared process is the only app up to some level, the helpers there are all its own.
-proof fn helper_is_kept(
+proof fn apps_ahead_are_found(phone: Manager, sparing: Sparing, slot: u32) {
+  require phone.is_chosen(sparing, slot), is_for_helpers(phone.graph.turn(slot))
+  require phone.graph.level(slot) == phone.graph.level(sparing.spared)
+
+  claim phone.has_found_apps(sparing, phone.graph.level(slot))
+}
+
+// The search only stops at an app that isn't in grace, and up to this level it began at them all.
+proof fn helper_is_found(
   phone: Manager,
   sparing: Sparing,
   app: ProcessId,
@@ -180,16 +284,12 @@ proof fn helper_is_kept(
   links: Int,
   level: Int,
 ) {
-  require sparing.fits(phone.graph), phone.is_app(app)
-  require sparing.is_ready_for(phone.graph, :needed_helper)
-  require every other: ProcessId {
-    if phone.is_app(other) and phone.level(other) <= level { other.handle.slot == sparing.spared }
-  }
-
+  require sparing.fits(phone.graph), phone.has_found_apps(sparing, level)
+  require sparing.has_found(app.handle.slot)
   decreases max(links, 0)
 
   claim if phone.depends_on(app, helper, links) and phone.level(helper) <= level {
-    sparing.is_kept(helper.handle.slot) and phone.is_app(phone.holder(sparing.spared))
+    sparing.has_found(helper.handle.slot)
   }
 
   if links > 0 {
@@ -198,55 +298,64 @@ proof fn helper_is_kept(
           and binding.cap == :focused
           and phone.depends_on(app, binding.client, links - 1)
           and phone.level(binding.service) <= level {
-        sparing.is_kept(binding.service.handle.slot) and phone.is_app(phone.holder(sparing.spared))
+        sparing.has_found(binding.service.handle.slot)
       }
     } by {
       if phone.binding(id) is some(binding) {
-        helper_is_kept(phone, sparing, app, binding.client, links - 1, level)
+        helper_is_found(phone, sparing, app, binding.client, links - 1, level)
       }
     }
   }
 }
 
-// Nothing is kept but the spared process and its helpers, which rank at least as high.
+// Nothing is kept but the chain and its apps' helpers, which rank at least as high as the spared
+// one.
 proof fn all_that_is_kept_stays(phone: Manager, sparing: Sparing) {
   spared = phone.holder(sparing.spared)
 
   require sparing.fits(phone.graph)
 
   claim every slot: u32 {
-    if sparing.is_kept(slot) and slot != sparing.spared {
-      phone.is_app(spared)
-        and phone.is_helper(phone.holder(slot))
-        and phone.level(phone.holder(slot)) >= phone.level(spared)
+    if sparing.is_kept(slot) {
+      phone.is_kept_with(phone.holder(slot), spared)
+        and phone.graph.level(slot) >= phone.level(spared)
     }
   } by {
-    if sparing.is_kept(slot) and slot != sparing.spared {
-      spared_depends_on(phone, sparing, slot, sparing.found_at(slot))
-      helper_keeps_up(phone, spared, phone.holder(slot), sparing.found_at(slot))
+    if sparing.has_found(slot) {
+      chain_depends_on(phone, sparing, slot, sparing.found_at(slot))
+      graph_knows_grace(phone, phone.holder(slot))
     }
   }
 }
 
-proof fn spared_depends_on(phone: Manager, sparing: Sparing, slot: u32, links: Int) {
+spec fn Manager.is_used_by_chain(self, spared: u32, slot: u32, links: Int) -> Bool {
+  @graph.has(slot) and @graph.level(slot) >= @graph.level(spared) and any app: ProcessId {
+    @is_in_chain(app, @holder(spared)) and @is_app(app) and @depends_on(app, @holder(slot), links)
+  }
+}
+
+proof fn chain_depends_on(phone: Manager, sparing: Sparing, slot: u32, links: Int) {
   require sparing.fits(phone.graph)
   decreases max(links, 0)
 
-  claim if sparing.is_kept(slot) and sparing.found_at(slot) <= links {
-    phone.depends_on(phone.holder(sparing.spared), phone.holder(slot), links)
+  claim if sparing.has_found(slot) and sparing.found_at(slot) <= links {
+    phone.is_used_by_chain(sparing.spared, slot, links)
   }
 
-  if links > 0 {
+  if is_app_in_chain(phone.graph, sparing.spared, slot) {
+    graph_knows_grace(phone, phone.holder(slot))
+    prove phone.depends_on(phone.holder(slot), phone.holder(slot), links)
+  } else if links > 0 {
     prove every binding: u32 {
       if phone.graph.use(binding) is some(use)
           and use.cap == :focused
-          and sparing.is_kept(use.client)
+          and sparing.has_found(use.client)
           and sparing.found_at(use.client) < links {
-        phone.depends_on(phone.holder(sparing.spared), phone.holder(use.service), links)
+        phone.is_used_by_chain(sparing.spared, use.service, links)
       }
     } by {
       if phone.graph.use(binding) is some(use) {
-        spared_depends_on(phone, sparing, use.client, links - 1)
+        chain_depends_on(phone, sparing, use.client, links - 1)
         id = BindingId { handle: phone.binding_slots.holder(binding) }
         (client, service) = (phone.holder(use.client), phone.holder(use.service))
         prove phone.binding(id) == Binding { client, service, cap: use.cap }

@@ -1,0 +1,186 @@
+// What a chain is in terms of supports, and why removing a process alters only the chains that it's
+// in. None of this is compiled.
+part of ranking
+
+// The client that a process has its rank from, if any.
+pub spec fn Graph.supporter(self, process: u32) -> u32? {
+  support = @nodes.get(process)?.standing.support else return none
+  @bindings.edges.get(support)?.client
+}
+
+// A number that falls at each step from a process to the client that supports it.
+pub spec fn Graph.weakness(self, process: u32) -> Int {
+  node = @nodes.get(process) else return 0
+  (rank_count - Int(node.standing.rank)) * (1 << 57) + node.standing.depth
+}
+
+// Whether following the supports from a process leads to a member. A chain includes its own
+// process.
+pub spec fn Graph.is_in_chain(self, member: u32, process: u32) -> Bool {
+  decreases @weakness(process)
+
+  member == process
+    or (@supporter(process) is some(client)
+      and @weakness(client) < @weakness(process)
+      and @is_in_chain(member, client))
+}
+
+// A process's chain has the same members, with the same ranks and supports.
+pub spec fn Graph.keeps_chain(self, before: Graph, process: u32) -> Bool {
+  every member: u32 {
+    @is_in_chain(member, process) == before.is_in_chain(member, process)
+      and if before.is_in_chain(member, process) { @keeps_support(before, member) }
+  }
+}
+
+pub spec fn Graph.keeps_chains_without(self, before: Graph, removed: u32) -> Bool {
+  opaque
+
+  every process: u32 {
+    if before.has(process) and not before.is_in_chain(removed, process) {
+      @keeps_chain(before, process)
+    }
+  }
+}
+
+spec fn Graph.keeps_support(self, before: Graph, process: u32) -> Bool {
+  @level(process) == before.level(process)
+    and @nodes.get(process)?.standing.support == before.nodes.get(process)?.standing.support
+}
+
+pub proof fn chain_ranks_as_high(graph: Graph, member: u32, process: u32) {
+  require graph.is_settled(), graph.has(process)
+  decreases graph.weakness(process)
+
+  claim if graph.is_in_chain(member, process) {
+    graph.has(member) and graph.level(member) >= graph.level(process)
+  }
+
+  prove graph.is_justified(process)
+
+  if graph.supporter(process) is some(client) { chain_ranks_as_high(graph, member, client) }
+}
+
+// ## Partway through a change
+
+// A process's support only changes if its rank rises.
+spec fn Graph.only_raises(self, before: Graph) -> Bool {
+  every process: u32 {
+    @level(process) > before.level(process) or @keeps_support(before, process)
+  }
+}
+
+// No other process has a new standing, and only those that this one supports are newly in doubt.
+spec fn Graph.disturbs_only(self, before: Graph, process: u32) -> Bool {
+  every other: u32 {
+    other == process
+      or (@nodes.get(other) == before.nodes.get(other)
+        and (not @is_doubted(other)
+          or before.is_doubted(other)
+          or before.supporter(other) == process))
+  }
+}
+
+// Some process in its chain is in doubt.
+spec fn Graph.is_doubtful(self, process: u32) -> Bool {
+  decreases @weakness(process)
+
+  @is_doubted(process)
+    or (@supporter(process) is some(client)
+      and @weakness(client) < @weakness(process)
+      and @is_doubtful(client))
+}
+
+spec fn Graph.disturbs_only_the_doubtful(self, before: Graph) -> Bool {
+  every process: u32 {
+    before.is_doubtful(process)
+      or (@nodes.get(process) == before.nodes.get(process) and not @is_doubted(process))
+  }
+}
+
+spec fn Graph.lowers_only_the_doubtful(self, before: Graph) -> Bool {
+  every process: u32 {
+    before.is_doubtful(process)
+      or @level(process) > before.level(process)
+      or @keeps_support(before, process)
+  }
+}
+
+// ## Removing a process
+
+spec fn Graph.lacks_only(self, before: Graph, removed: u32) -> Bool {
+  before.is_settled()
+    and @is_settled()
+    and not @has(removed)
+    and @keeps_processes(before, but: removed)
+    and @drops_only_those_of(before, removed)
+}
+
+// The process has just been reset, and nothing else has been recomputed yet.
+spec fn Graph.has_only_reset(self, before: Graph, removed: u32) -> Bool {
+  every other: u32 {
+    other == removed
+      or (@nodes.get(other) == before.nodes.get(other)
+        and @supporter(other) == before.supporter(other)
+        and (not @is_doubted(other) or before.supporter(other) == removed))
+  }
+}
+
+proof fn removal_keeps_other_chains(before: Graph, doubting: Graph, after: Graph, removed: u32) {
+  require doubting.has_only_reset(before, removed), after.lowers_only_the_doubtful(doubting)
+  require after.lacks_only(before, removed)
+
+  claim after.keeps_chains_without(before, removed)
+
+  prove every process: u32 {
+    if before.has(process) and not before.is_in_chain(removed, process) {
+      after.keeps_chain(before, process)
+    }
+  } by {
+    removal_keeps_chain(before, doubting, after, removed, process)
+  }
+}
+
+proof fn removal_keeps_chain(
+  before: Graph,
+  doubting: Graph,
+  after: Graph,
+  removed: u32,
+  process: u32,
+) {
+  require doubting.has_only_reset(before, removed), after.lowers_only_the_doubtful(doubting)
+  require after.lacks_only(before, removed)
+  require before.has(process), not before.is_in_chain(removed, process)
+  decreases before.weakness(process)
+
+  claim not doubting.is_doubtful(process) and after.keeps_chain(before, process)
+
+  prove before.is_justified(process) and after.is_justified(process)
+
+  if before.supporter(process) is some(client) {
+    removal_keeps_chain(before, doubting, after, removed, client)
+  }
+
+  prove not doubting.is_doubtful(process)
+  removal_raises_nothing(before, after, removed, process)
+  prove after.keeps_support(before, process)
+  if before.standing(process).support is some(support) {
+    prove after.use(support) == before.use(support)
+  }
+
+  prove after.supporter(process) == before.supporter(process)
+}
+
+proof fn removal_raises_nothing(before: Graph, after: Graph, removed: u32, process: u32) {
+  require after.lacks_only(before, removed), after.has(process)
+  decreases after.weakness(process)
+
+  claim after.level(process) <= before.level(process)
+
+  prove before.is_justified(process) and after.is_justified(process)
+
+  if after.standing(process).support is some(support) {
+    prove after.use(support) == before.use(support)
+    removal_raises_nothing(before, after, removed, after.bindings.edges[support].client)
+  }
+}
