@@ -337,7 +337,6 @@ fn Graph.spread(edit self) {
     var done = 0
     while done < @risen[Int(rank)].size {
       invariant @follows(old self) and @is_rising() and @meets_all()
-      invariant @only_raises(old self)
       invariant done >= 0 and @queues_all(at, done) and @is_drained_above(at)
 
       process = @risen[Int(rank)][done]
@@ -363,7 +362,6 @@ fn Graph.raise_services(edit self, client: u32, rank: Rank) {
   while next is some(binding) {
     invariant @follows(old self) and @is_rising() and @meets_all()
     invariant @rises_from(old self, Int(rank)) and @level(client) == Int(rank)
-    invariant @only_raises(old self)
     invariant if next is some(ahead) { @bindings.is_from(ahead, client) }
     invariant every other, edge in @bindings.edges {
       if edge.client == client { @is_current(other) or @bindings.is_left(next, other) }
@@ -413,7 +411,6 @@ fn Graph.repair(edit self) {
     }
 
     invariant has_risen or @is_drained_above(-1)
-    invariant @lowers_only_the_doubtful(old self)
 
     if @best_improvement(@touched[at]) is some(binding) {
       @raise_through(binding)
@@ -523,7 +520,6 @@ fn Graph.reset(edit self, process: u32) {
   var next = @bindings.first_from(process)
   while next is some(binding) {
     invariant @follows(old self) and @is_falling(next, none) and @disturbs_only(old self, process)
-    invariant @standing(process) == Standing { rank } and @touched.has(process)
     invariant if next is some(ahead) { @bindings.is_from(ahead, process) }
 
     next = @bindings.next_from(binding)

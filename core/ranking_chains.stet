@@ -56,8 +56,6 @@ pub proof fn chain_ranks_as_high(graph: Graph, member: u32, process: u32) {
     graph.has(member) and graph.level(member) >= graph.level(process)
   }
 
-  prove graph.is_justified(process)
-
   if graph.supporter(process) is some(client) { chain_ranks_as_high(graph, member, client) }
 }
 
@@ -155,20 +153,12 @@ proof fn removal_keeps_chain(
 
   claim not doubting.is_doubtful(process) and after.keeps_chain(before, process)
 
-  prove before.is_justified(process) and after.is_justified(process)
-
   if before.supporter(process) is some(client) {
     removal_keeps_chain(before, doubting, after, removed, client)
   }
 
   prove not doubting.is_doubtful(process)
   removal_raises_nothing(before, after, removed, process)
-  prove after.keeps_support(before, process)
-  if before.standing(process).support is some(support) {
-    prove after.use(support) == before.use(support)
-  }
-
-  prove after.supporter(process) == before.supporter(process)
 }
 
 proof fn removal_raises_nothing(before: Graph, after: Graph, removed: u32, process: u32) {
@@ -177,10 +167,7 @@ proof fn removal_raises_nothing(before: Graph, after: Graph, removed: u32, proce
 
   claim after.level(process) <= before.level(process)
 
-  prove before.is_justified(process) and after.is_justified(process)
-
   if after.standing(process).support is some(support) {
-    prove after.use(support) == before.use(support)
     removal_raises_nothing(before, after, removed, after.bindings.edges[support].client)
   }
 }

@@ -54,7 +54,6 @@ pub fn Schedule.follow(edit self, graph: Graph) {
   for at, process in graph.touched {
     invariant @matches_except(graph, graph.touched[at..], graph.requeued)
       and @keeps_members(old self)
-    invariant @roster.passes_no_more(old @roster)
 
     rank = graph.standing(process).rank
     @roster.update(process, rank, graph.turn(process))
@@ -63,7 +62,6 @@ pub fn Schedule.follow(edit self, graph: Graph) {
 
   for at, process in graph.requeued {
     invariant @matches_except(graph, [], graph.requeued[at..]) and @keeps_members(old self)
-    invariant @roster.passes_no_more(old @roster)
 
     @roster.update(process, graph.standing(process).rank, graph.turn(process))
   }

@@ -99,7 +99,6 @@ fn equals_in_chain(graph: Graph, spared: u32) -> Set<u32> {
 
   var found = Set<u32>(), last = spared
   while graph.standing(last) is Standing { support: some(support), depth: 1.., .. } {
-    invariant graph.has(last) and graph.level(last) == graph.level(spared)
     invariant last == spared or found.has(last)
     invariant graph.weakness(last) <= graph.weakness(spared)
     invariant every other: u32 {

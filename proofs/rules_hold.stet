@@ -122,7 +122,6 @@ proof fn app_is_ahead(phone: Manager, app: ProcessId, helper: ProcessId, links: 
   helper_keeps_up(phone, app, helper, links)
   graph_knows_grace(phone, app)
   graph_knows_grace(phone, helper)
-  prove phone.graph.is_justified(helper.handle.slot)
 }
 
 // A helper of the lowest rank has an app of that rank, whose turn is earlier.
@@ -196,7 +195,6 @@ proof fn first_not_kept_may_end(phone: Manager, sparing: Sparing, slot: u32) {
 
   all_that_is_kept_stays(phone, sparing)
   ranking.chain_ranks_as_high(phone.graph, slot, sparing.spared)
-  prove not phone.is_in_chain(process, spared)
   prove every app: ProcessId {
     every links: Int {
       if phone.must_outlast(process, app) { not phone.depends_on(app, process, links) }
@@ -248,8 +246,6 @@ proof fn no_kept_app_needs(
     helper_keeps_up(phone, app, process, links)
     graph_knows_grace(phone, app)
     graph_knows_grace(phone, process)
-    prove phone.graph.is_justified(slot)
-    prove is_for_helpers(phone.graph.turn(slot))
     apps_ahead_are_found(phone, sparing, slot)
     prove sparing.has_found(app.handle.slot)
     helper_is_found(phone, sparing, app, process, links, phone.level(process))
@@ -323,7 +319,6 @@ proof fn all_that_is_kept_stays(phone: Manager, sparing: Sparing) {
   } by {
     if sparing.has_found(slot) {
       chain_depends_on(phone, sparing, slot, sparing.found_at(slot))
-      graph_knows_grace(phone, phone.holder(slot))
     }
   }
 }
