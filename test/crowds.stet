@@ -84,10 +84,14 @@ fn pass_around(edit rng: random.Rng, arrival: Arrival, spare_apps: Size) {
   }
 }
 
-fn show_and_hide_keyboard() {
+fn show_and_hide_keyboard(calls_back: Bool) {
   var phone = Manager()
   keyboard = phone.start("keyboard")
-  for _ in 0..size { phone.bind(phone.start("app", :visible), keyboard) }
+  for _ in 0..size {
+    app = phone.start("app", :visible)
+    phone.bind(app, keyboard)
+    if calls_back { phone.bind(keyboard, app) }
+  }
 
   deadline = Clock.monotonic() + time_limit
   for _ in 0..size {
@@ -130,7 +134,7 @@ fn switch_apps_that_log() {
 }
 
 fn main() {
-  show_and_hide_keyboard()
+  for calls_back in [false, true] { show_and_hide_keyboard(calls_back) }
   switch_apps_that_log()
   var rng = random.new(1)
   pass_around(edit rng, :apps_last, spare_apps: 0)
