@@ -45,18 +45,24 @@ fn add_load(edit phone: Manager, service: ProcessId, load: Load) {
   }
 }
 
-fn change_at_random(edit rng: random.Rng, load: Load, nearest: Int) {
+fn change_at_random(edit rng: random.Rng, load: Load, nearest: Int, calls_back: Bool) {
   var phone = Manager()
   service = phone.start("service", :perceptible)
   add_load(edit phone, service, load)
   var users = List.filled_by(2, _ => start_user(edit phone, service, 0))
-  for _ in 0..crowd_size { _ = start_user(edit phone, service, nearest + rng.below(2)) }
+  for _ in 0..crowd_size {
+    app = start_user(edit phone, service, nearest + rng.below(2))
+    if calls_back { phone.bind(service, app) }
+  }
+
+  // If it calls its clients back, focusing it would raise them all, which is no small change.
+  visibilities = [Visibility.perceptible, :visible, if calls_back { :visible } else { :focused }]
 
   deadline = Clock.monotonic() + time_limit
   for _ in 0..change_count {
     before = phone.recomputed
     if rng.chance(0.5) {
-      phone.set_visibility(service, [Visibility.perceptible, :visible, :focused][rng.below(3)])
+      phone.set_visibility(service, visibilities[rng.below(visibilities.size)])
     } else {
       next = start_user(edit phone, service, rng.below(4))
       at = rng.below(users.size)
@@ -90,6 +96,8 @@ fn main() {
   var rng = random.new(1)
   hand_over_a_long_line(edit rng)
   for load in Load.all {
-    for nearest in 1..=3 { change_at_random(edit rng, load, nearest) }
+    for nearest in 1..=3 {
+      for calls_back in [false, true] { change_at_random(edit rng, load, nearest, calls_back) }
+    }
   }
 }
