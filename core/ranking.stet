@@ -32,8 +32,17 @@ pub fn Standing.is_stronger_than(self, other: Standing) -> Bool {
   if @rank == other.rank { @depth < other.depth } else { @rank.outranks(other.rank) }
 }
 
-// A process is in grace if it's hidden and grace is its only hold. That only affects its turn.
-pub data Node { own_rank: Rank, is_in_grace: Bool = false, standing: Standing }
+pub data Node {
+  own_rank: Rank,
+
+  // Whether it's hidden and grace is its only hold. That only affects its turn.
+  is_in_grace: Bool = false,
+  standing: Standing,
+
+  // Whatever it supports at the same rank is deeper than this, so its own depth can grow this far
+  // without disturbing them. Only a reset raises this, so it may be lower than it need be.
+  depth_limit: u32 = u32.max_value(),
+}
 
 // Processes of one rank are ended in this order. An app is any process whose own rank is above
 // :unneeded, and all the apps come before any helper that one of them may be using.
@@ -95,7 +104,7 @@ pub fn Graph.new() -> Graph {
 pub fn Graph.standing(self, process: u32) -> Standing { @nodes[process].standing }
 
 pub fn Graph.turn(self, process: u32) -> Turn {
-  Node { own_rank, is_in_grace, standing } = @nodes[process]
+  Node { own_rank, is_in_grace, standing, .. } = @nodes[process]
   if is_in_grace {
     if standing.depth > 0 or @bindings.is_relied_on(process) { return :waiting_in_grace }
     return if standing.rank == :background { :ready_in_grace } else { :ready }
@@ -280,6 +289,10 @@ fn Graph.assign(edit self, process: u32, standing: Standing) {
 
   @nodes[process].standing = standing
   @touched.push(process)
+  if standing.depth > 0 and standing.support is some(support) {
+    edit client = @nodes[@bindings.edges[support].client]
+    if standing.depth <= client.depth_limit { client.depth_limit = u32(standing.depth - 1) }
+  }
 }
 
 // Records what a binding passes, now that its client has this rank.
@@ -444,7 +457,7 @@ fn Graph.settle(edit self, doubt: Doubt) {
   if @search_offers(doubt) is some(binding) {
     @bindings.skip_to(binding)  // Otherwise every search would pass the same weak offers.
     offer = @offer(binding)
-    if not doubt.standing.is_stronger_than(offer) {
+    if not doubt.standing.is_stronger_than(offer) or @leaves_room(binding) {
       @assign(doubt.process, offer)
       return
     }
@@ -453,11 +466,20 @@ fn Graph.settle(edit self, doubt: Doubt) {
   @reset(doubt.process)
 }
 
-// Looks for a binding whose offer is as strong as the standing in doubt. A weaker one won't do,
-// even at the same rank, since it might come from a process that this one supports.
+// Whether a binding's service could take its offer, and still be stronger than all that it
+// supports. So the offer can't come from one of those. It may come from a process that has yet to
+// fall, and then the service is doubted again.
+fn Graph.leaves_room(self, binding: u32) -> Bool {
+  Edge { client, service, .. } = @bindings.edges[binding]
+  client != service and @offer(binding).depth <= @nodes[service].depth_limit
+}
+
+// Looks for a binding whose offer is as strong as the standing in doubt, since a weaker one might
+// come from a process that this one supports. It returns the binding that it stopped at, or none if
+// it passed them all.
 //
-// The search only serves to avoid a reset, so it gives up once that would have been cheaper. It
-// returns the binding that it stopped at, or none if it passed them all.
+// The search only serves to avoid a reset. So in a crowd it also stops at a weaker offer that
+// leaves room, or once a reset would have been cheaper.
 fn Graph.search_offers(self, doubt: Doubt) -> u32? {
   claim if result is some(last) { @bindings.is_into(last, doubt.process, doubt.standing.rank) }
   claim every binding: u32 {
@@ -476,6 +498,7 @@ fn Graph.search_offers(self, doubt: Doubt) -> u32? {
 
     if not doubt.standing.is_stronger_than(@offer(binding)) { return binding }
     passed += 1
+    if passed >= offers_per_binding and @leaves_room(binding) { return binding }
     if passed == budget * offers_per_binding {
       if @can_recompute_within(doubt.process, budget) { return binding }
       budget *= 2
@@ -516,6 +539,7 @@ fn Graph.reset(edit self, process: u32) {
   claim @disturbs_only(old self, process)
 
   rank = @nodes[process].own_rank
+  @nodes[process].depth_limit = u32.max_value()
   @assign(process, Standing { rank })
   var next = @bindings.first_from(process)
   while next is some(binding) {
@@ -647,6 +671,7 @@ pub spec fn Graph.is_justified(self, process: Int) -> Bool {
     and edge.passed == standing.rank
     and standing.rank.outranks(own_rank)
     and client.standing.is_stronger_than(standing)
+    and (standing.depth == 0 or client.depth_limit < standing.depth)
     and (standing.depth == 0) == client.standing.rank.outranks(standing.rank)
 }
 

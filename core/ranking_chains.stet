@@ -72,7 +72,7 @@ spec fn Graph.only_raises(self, before: Graph) -> Bool {
 spec fn Graph.disturbs_only(self, before: Graph, process: u32) -> Bool {
   every other: u32 {
     other == process
-      or (@nodes.get(other) == before.nodes.get(other)
+      or (@nodes.get(other)?.standing == before.nodes.get(other)?.standing
         and (not @is_doubted(other)
           or before.is_doubted(other)
           or before.supporter(other) == process))
@@ -92,7 +92,8 @@ spec fn Graph.is_doubtful(self, process: u32) -> Bool {
 spec fn Graph.disturbs_only_the_doubtful(self, before: Graph) -> Bool {
   every process: u32 {
     before.is_doubtful(process)
-      or (@nodes.get(process) == before.nodes.get(process) and not @is_doubted(process))
+      or (@nodes.get(process)?.standing == before.nodes.get(process)?.standing
+        and not @is_doubted(process))
   }
 }
 
@@ -118,7 +119,7 @@ spec fn Graph.lacks_only(self, before: Graph, removed: u32) -> Bool {
 spec fn Graph.has_only_reset(self, before: Graph, removed: u32) -> Bool {
   every other: u32 {
     other == removed
-      or (@nodes.get(other) == before.nodes.get(other)
+      or (@nodes.get(other)?.standing == before.nodes.get(other)?.standing
         and @supporter(other) == before.supporter(other)
         and (not @is_doubted(other) or before.supporter(other) == removed))
   }

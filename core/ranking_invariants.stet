@@ -9,7 +9,8 @@ spec fn Graph.follows(self, before: Graph) -> Bool {
     and @nodes.size == before.nodes.size
     and @present == before.present
     and (every process, node in @nodes {
-      node == Node { ..before.nodes[process], standing: node.standing }
+      node.own_rank == before.nodes[process].own_rank
+        and node.is_in_grace == before.nodes[process].is_in_grace
     })
     and @lists_more_moves(before)
 }
@@ -82,6 +83,7 @@ spec fn Graph.is_backed(self, process: Int) -> Bool {
     and not standing.rank.outranks(edge.cap)
     and standing.rank.outranks(own_rank)
     and client.standing.is_stronger_than(standing)
+    and (standing.depth == 0 or client.depth_limit < standing.depth)
 }
 
 // The binding has caught up with its client, and so has any service that it supports.
