@@ -347,6 +347,7 @@ fn Graph.spread(edit self) {
     // A binding only lags behind its client while that client is in a queue that's yet to be done.
     invariant @queues_all(at - 1, 0) and @is_drained_above(at - 1) and @only_raises(old self)
 
+    if @risen[Int(rank)].is_empty() { continue }
     var done = 0
     while done < @risen[Int(rank)].size {
       invariant @follows(old self) and @is_rising() and @meets_all()
