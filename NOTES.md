@@ -1,7 +1,7 @@
 # Notes
 
 ## Open questions about the spec
-None.
+- **Is it acceptable that a process which binds very many others can make a small change slow?** If it has fewer than 16 clients at its rank, and loses its chain for a longer one, it goes through every binding from it, even if it supports none of those processes. The ticket on slow runs is about a service with many clients, so this stays. The alternative is to keep count of each process's bindings, and let such a process take any chain that disturbs nothing, which could change the order among equals.
 
 ## Rules that must always hold
 1. After any change, every process has exactly the rank that a full recalculation from the visibilities, bindings and holds in force would give it.
@@ -19,7 +19,7 @@ None.
 - "Affected" in rule 6 means that the process's rank rises, or that its chain ran through what changed: the binding that was removed, the process that was stopped, was given a visibility, or gained or lost a hold, or a process whose rank rises. Such a process may be recomputed and end up with the rank that it had.
 - A process waits to be ended while its chain comes from a client of the same rank. One that's in grace, or hidden with no hold, also waits while another process that isn't frozen binds it with no cap. Of the processes at the lowest rank that aren't waiting, the one that has been in that state longest goes first, whatever its size.
 - Among `background` processes that aren't waiting, those in grace go before the others, beginning with the one that has been in that state longest. At a higher rank, which comes through a binding, grace doesn't bring a process forward.
-- If all of them are waiting, which takes a cycle or a spared process, an app that isn't in grace goes first, or else one that is, or else a process whose rank comes straight through a cap, or else any other. Again it's the one that has been in that state longest.
+- If all of them are waiting, which takes a cycle or a spared process, an app that isn't in grace goes first, or else one that is, or else a hidden process whose rank comes straight through a cap, or else any other. Again it's the one that has been in that state longest.
 - A call passes over every process in the chain that the spared one has when the call begins, and the helpers of each app among them, whether those have no hold or are in grace. They all keep their places in the order, even if the call falls short.
 - Sparing protects nothing else. A client that isn't in the chain can be ended. So can a service that's any other app, that's bound with a cap, or that no app in the chain reaches through bindings with no cap.
 - A process that would free no memory is still ended before a more important one.
@@ -38,7 +38,7 @@ The owner has decided these:
 - A cap of `unneeded` is allowed. It declares a use that doesn't protect the service, which can then be frozen while its client runs.
 - Where equals wait for each other in a cycle, rule 4 wins. Once everything at the lowest rank is waiting, the apps go first, even one that isn't in the cycle.
 - A game in grace waits if its own helper binds it with no cap, so a backup is ended before it.
-- A process is affected if its chain changes, even if its rank doesn't. So when a service is left with only clients that have longer chains, all that it supports is recomputed, and a run of changes can take quadratic time. That's the only slowness accepted: how many clients a service has mustn't make a small change slow.
+- A process is affected if its chain changes, even if its rank doesn't. So when a service is left with only clients that have longer chains, all that it supports is recomputed, and a run of changes can take quadratic time. That doesn't cover the service's own clients: however many there are, they mustn't make a small change slow.
 - Only hidden helpers that are bound with no cap have to outlast their app. One can be ended just before an app of the same rank if it's `working` itself, or if its binding has a cap, even one above the app's rank.
 - A program has one Manager. An id from another Manager, or one that a copy issued, isn't refused, and may name an unrelated process, binding or hold.
 - The clock stops at 2^63 - 1 ms. A hold or grace that would end later ends then. Once the clock is there, `take_hold` is refused and there's no grace.

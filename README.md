@@ -53,7 +53,7 @@ A binding passes its client's rank, or its cap if that's lower. A process has th
 | `take_changes()` | List whom to move, freeze or thaw since the last call. |
 | `next_to_end()`, `reclaim(wanted, up_to, sparing)` | Name or end the least important. `sparing` is optional, and names a process that this call won't end. By default `reclaim` stops after `:perceptible`, so check its `shortfall`. |
 
-An app, which is any process that's held or isn't hidden, is ended before the hidden helpers that it reaches through bindings with no cap, unless they're held themselves. NOTES.md gives the whole order among equals.
+An app, which is any process that's held or isn't hidden, is ended before the hidden helpers that it reaches through bindings with no cap, unless they have a hold other than grace, or both are in grace. NOTES.md gives the whole order among equals.
 
 Given an id that's gone, `stop`, `unbind` and `release` return false, and a call that needs the process fails with `NoSuchProcess`. Nothing ties an id to its Manager, so one from another Manager may name the wrong process, binding or hold.
 
@@ -70,11 +70,9 @@ reclaimed = phone.reclaim(650, sparing: backup)
 for ended in reclaimed.ended { Console.print("end {ended.name}") }  // end game, and then end sync
 ```
 
-That call passes over the spared process, and ends the others in the usual order. The process gains no rank and keeps its place, so a later call may end it, and `next_to_end` may still name it. Naming one that's gone is the same as naming none.
+That call passes over the spared process, and ends the others in the usual order. It also passes over every process in the spared one's chain, and the hidden helpers of each app among them, whether those have no hold or are in grace. So sparing a backup's writer keeps the backup too, and the spared process never loses its rank. They all keep their places, so a later call may end them, and `next_to_end` may still name one. Naming a process that's gone is the same as naming none.
 
-The spared process remains, so the usual rules still count it. Check the `shortfall`, since either of these can cause one:
-- Nothing that's more important is ended, whatever `up_to` is. Sparing the backup never costs the user their music, and sparing a frozen process ends only frozen ones.
-- If it's an app, the hidden helpers that have to outlast it are passed over too.
+Check the `shortfall`, since what's passed over frees nothing, and nothing that outranks the spared process is ended, whatever `up_to` is. Sparing the backup never costs the user their music, and sparing a frozen process ends only frozen ones.
 
 ## Holds
 A hold lets an app finish something off screen. Until its end, it counts like a visibility that earns its rank.
@@ -101,28 +99,32 @@ for hold in phone.advance_to(30_000) { Console.print("{hold.reason} ran out") } 
 
 A hold counts from `now`, so move the clock before you take one or hide an app. Memory pressure goes by rank, so by default it leaves a `:visible` hold, and may end a lower one. Stopping or ending a process removes its holds, which are never reported as run out. `reclaim` lists them in each ended process's `cut_short`.
 
+A process is *in grace* if it's hidden and grace is its only hold. Among `:background` processes, those in grace are ended first, beginning with the one that has been so longest, so leaving a game doesn't cost the user a backup. But one in grace waits, as a hidden helper does, while another process that isn't frozen binds it with no cap. That includes a game that its own helper binds, and then the backup is ended before the game.
+
 Times and durations are whole milliseconds. The clock's limit is `last_time`, which is 2^63 - 1, or 292 million years. A hold or grace that would end later ends then. At that very time there's no grace, and `take_hold` fails with `HoldRefused.no_time_left`.
 
 ## Speed
 A change recomputes only the processes whose rank it raises or whose chain ran through it, and looks only at their bindings. The field `recomputed` counts those processes.
 
-It usually stops early at a service that has another client which passes the same rank by a chain that's no longer. If the others' chains are all longer, everything whose chain ran through the service is recomputed, though no rank changes. So a run of changes, or one `reclaim`, can take quadratic time. If each app has a helper that binds the previous app's helper, ending 1,000 apps takes 0.04 s, and ending 10,000 takes 4 s.
+It usually stops early at a service that has another client which passes the same rank by a chain that's no longer. If the others' chains are all longer, everything whose chain ran through the service may be recomputed, though no rank changes. So a run of changes, or one `reclaim`, can take quadratic time. If each app has a helper that binds the previous app's helper, ending 1,000 apps takes 0.04 s, and ending 10,000 takes 4 s.
+
+A service's clients don't make a small change slow, since the search through them stops once it has cost about as much as recomputing what the service supports. Showing and hiding a keyboard that 100,000 apps bind, 100,000 times, takes 0.03 s, and it's as quick if the keyboard binds them back.
 
 Taking, releasing or running out a hold is one such change, plus a search in sorted indexes, so moving the clock never goes through the holds that are waiting. A move costs the sum of its holds' changes, and so can be quadratic too. If 10,000 held apps bind each other in a line, and their holds run out from its far end, one move past them all takes 4 s.
 
-Passing over a spared process takes constant time, so a million calls that each end one other take 0.3 s. If a call runs out of others and reaches the turn of a spared app's helpers, it goes through those helpers and their bindings, which takes 0.2 s for a million. Each such call does that again, so 10,000 of them past 10,000 helpers take 6 s.
+Passing over a process takes constant time, so a million calls that each end one other take 0.1 s. Within a call, nothing is passed over again unless an ending has moved it. A call that reaches the spared process's rank goes along the part of its chain that has that rank, which takes 0.05 s for a million links. If it then runs out of others and reaches the turn of those that wait as helpers do, it goes through the helpers of the apps there and their bindings, which takes 0.2 s for a million. Each such call does that again, so 10,000 of them take 2 s along 10,000 links, and 6 s past 10,000 helpers.
 
 These times are from one run of bench/main.stet at each size.
 
 | | 1,000 processes | 1,000,000 |
 |-|-:|-:|
-| Change a visibility, with three random bindings for each process | 1.8 µs | 26 µs |
-| Replace a binding there | 0.7 µs | 9 µs |
-| End a process there | 2.4 µs | 55 µs |
-| Show and hide one client of a service that every process binds | 0.25 µs | 0.21 µs |
-| Raise and drop one cycle of all the processes, for each member | 0.1 µs | 0.1 µs |
-| Take a hold on each process and hide it | 0.24 µs | 0.5 µs |
-| Run one of those holds out | 0.33 µs | 0.65 µs |
+| Change a visibility, with three random bindings for each process | 1.0 µs | 11 µs |
+| Replace a binding there | 0.4 µs | 4 µs |
+| End a process there | 1.5 µs | 25 µs |
+| Show and hide one client of a service that every process binds | 0.19 µs | 0.13 µs |
+| Raise and drop one cycle of all the processes, for each member | 0.07 µs | 0.07 µs |
+| Take a hold on each process and hide it | 0.18 µs | 0.26 µs |
+| Run one of those holds out | 0.24 µs | 0.38 µs |
 
 ## What's proved, and what's tested
 These are proved of the calls above, for any Manager and after any sequence of calls. The claims are in importance.stet and proved.stet, and rules.stet defines their terms.
@@ -133,9 +135,9 @@ These are proved of the calls above, for any Manager and after any sequence of c
 - **Cycles.** However a group of processes bind each other, none ranks higher than their own visibilities and holds and their outside clients allow. A hidden group with no holds whose outside clients have left is frozen.
 - **Ending.** Each process that `reclaim` ends is a least important one at that moment, and is no higher than `up_to`. It stops once enough is free. With nothing spared, it falls short only if all that's left outranks `up_to`. `next_to_end` names a least important process, however high its rank, unless there are no processes.
 - **The report.** `reclaim` lists just the processes that it ended, each with just its holds in the order taken. Its shortfall is exact.
-- **Sparing.** `reclaim` never ends the process that it spares, or changes its visibility or holds. It can still end that process's clients, so the spared process may lose its rank and be frozen. The other rules here still hold. The call falls short only if nothing else may be ended: each other process that's left outranks `up_to`, outranks the spared one, or is a hidden helper that has to outlast it.
+- **Sparing.** `reclaim` never ends the process that it spares, or changes its rank, visibility or holds, or which processes are in its chain. It ends none of those, nor a hidden process with no hold but grace while an app among them reaches it through bindings with no cap. The other rules here still hold. The call falls short only if nothing else may be ended: each process that's left outranks `up_to`, outranks the spared one, or is one of those that it passes over.
 - **Names and sizes.** `name` and `reclaim` give the name that a process was started with, and `reclaim` counts and reports the size that it was last given.
-- **Helpers.** An app, such as a held process, isn't frozen. Whatever it reaches through bindings with no cap ranks at least as high, and isn't frozen either. While the app lives, `reclaim` doesn't end such a helper and `next_to_end` doesn't name it, provided that the helper is hidden and has no hold, not even grace. One call may end the app and then its helpers.
+- **Helpers.** An app, such as a held process, isn't frozen. Whatever it reaches through bindings with no cap ranks at least as high, and isn't frozen either. While the app lives, `reclaim` doesn't end such a helper and `next_to_end` doesn't name it, provided that the helper is hidden and has no hold, or is in grace while the app isn't. One call may end the app and then its helpers.
 - **Chains.** `chain` starts at a process that has its rank by its own visibility or by the hold that it names, follows bindings that exist, and passes exactly the rank of each process along it. A process's own visibility is its chain if that's enough, and otherwise one of its holds is, if that's enough: the one that ends last, and then the first taken.
 - **Queues.** `placement` and `members` agree with the ranks. `take_changes` lists just the processes that still exist and whose placement differs from the one last reported, with both placements. Only the rank `:unneeded` is frozen, and a higher rank never earns a worse queue.
 - **Ids.** A Manager never issues the same id twice, and one that's gone never comes back.
@@ -147,8 +149,8 @@ The proofs take the policy as given, so these choices are only tested:
 - What an argument is if you leave it out: that `bind` has no cap, that `take_hold` asks for `:visible`, and that `reclaim` stops after `:perceptible`. So it's proved that `reclaim` keeps to its limit, but only tested that the default limit protects what's on screen.
 
 These are only tested too:
-- That a change recomputes only what it affects. Generated runs check which processes are recomputed, and how often (core/ranking.tests). test/large.stet would never finish if a small change looked at a million processes, nor test/many_holds.stet if one went through a million holds, nor test/sparing.stet if each ending went through a spared app's helpers, and test/crowds.stet fails if handing a service from one app to another keeps looking through its other clients.
-- The order of ending among equals, which each step of generated runs compares with a plain version (tests/order.tests). That includes the order when a process is spared or one that's gone is named, and that whatever is passed over keeps its place.
+- That a change recomputes only what it affects. Generated runs check which processes are recomputed, and how often (core/ranking.tests). test/large.stet would never finish if a small change looked at a million processes, nor test/many_holds.stet if one went through a million holds, nor test/sparing.stet if each ending went through a spared app's helpers, and test/crowds.stet and test/small_changes.stet fail if small changes around a service keep looking through its clients.
+- The order of ending among equals, which each step of generated runs compares with a plain version (tests/order.tests). That includes that those in grace go before a backup, the order when a process is spared or one that's gone is named, and that whatever is passed over keeps its place.
 - That one long move leaves the same chains, changes and order of ending as many short ones (tests/clock.tests).
 - The order of `members`, that it and `take_changes` list nobody twice, the order of the processes and their ranks in `reclaim`'s report, that it lists no hold twice, and the words of `explain`.
 
