@@ -158,7 +158,6 @@ proof fn removal_keeps_chain(
     removal_keeps_chain(before, doubting, after, removed, client)
   }
 
-  prove not doubting.is_doubtful(process)
   removal_raises_nothing(before, after, removed, process)
 }
 

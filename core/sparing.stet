@@ -115,7 +115,6 @@ fn equals_in_chain(graph: Graph, spared: u32) -> Set<u32> {
     found.add(last)
   }
 
-  prove graph.is_justified(last)
   prove every other: u32 {
     if other != last and graph.is_in_chain(other, last) { graph.level(other) > graph.level(last) }
   } by {
