@@ -55,8 +55,6 @@ A binding passes its client's rank, or its cap if that's lower. A process has th
 
 An app, which is any process that's held or isn't hidden, is ended before the hidden helpers that it reaches through bindings with no cap, unless they have a hold other than grace, or both are in grace. NOTES.md gives the whole order among equals.
 
-Given an id that's gone, `stop`, `unbind` and `release` return false, and a call that needs the process fails with `NoSuchProcess`. Nothing ties an id to its Manager, so one from another Manager may name the wrong process, binding or hold.
-
 ## Sparing a process
 When you ask for memory, you can name the process that it's for.
 
@@ -102,6 +100,15 @@ A hold counts from `now`, so move the clock before you take one or hide an app. 
 A process is *in grace* if it's hidden and grace is its only hold. Among `:background` processes, those in grace are ended first, beginning with the one that has been so longest, so leaving a game doesn't cost the user a backup. But one in grace waits, as a hidden helper does, while another process that isn't frozen binds it with no cap. That includes a game that its own helper binds, and then the backup is ended before the game.
 
 Times and durations are whole milliseconds. The clock's limit is `last_time`, which is 2^63 - 1, or 292 million years. A hold or grace that would end later ends then. At that very time there's no grace, and `take_hold` fails with `HoldRefused.no_time_left`.
+
+## What a host has to know
+- **Names and reasons go into `explain` as given, with no escaping.** A process named `a -> b` reads like two processes, and a newline starts a new line. If apps choose those words, escape them first, or use `chain`.
+- **A process of size 0 is still ended.** It goes before any more important process, even though ending it frees nothing. That's the default size, so give each process its real one.
+- **You aren't told which clients lost a service.** Stopping or ending a process removes its bindings in both directions, and nothing restarts it. Neither `reclaim` nor `take_changes` lists those bindings, so keep your own list if you need to tell the clients. `is_bound` says whether a binding still exists.
+- **A change above a cap can still recompute what's below it.** Say that an app binds a helper, which binds a service with a cap of `:background`. When the app goes from focused to visible, the service and all that has its rank from it may be recomputed, though none of their ranks change.
+- **A process with few clients that binds very many others can make a small change slow.** If it has fewer than 16 clients at its rank, and loses its chain for a longer one, the manager goes through every binding from it, even if none of those processes has its rank from it.
+- **An id can outlive what it names.** Given one that's gone, `stop`, `unbind` and `release` return false, and a call that needs the process fails with `NoSuchProcess`.
+- **A program should have one Manager.** Nothing ties an id to its Manager, so an id that another Manager or a copy issued may name the wrong process, binding or hold.
 
 ## Speed
 A change recomputes only the processes whose rank it raises or whose chain ran through it, and looks only at their bindings. The field `recomputed` counts those processes.
