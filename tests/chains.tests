@@ -46,3 +46,11 @@ test "a process's own visibility wins a tie with its client" {
   phone.set_visibility(map, :hidden)
   expect phone.explain(map) == "taxi (visible) -> map"
 }
+
+test "names and reasons are explained as given, with no escaping" {
+  var phone = Manager()
+  process = phone.start("a -> b", :focused)
+  phone.take_hold(process, "pay (card)", 50)
+  phone.set_visibility(process, :hidden)
+  expect phone.explain(process) == "a -> b (held for pay (card) until 50)"
+}

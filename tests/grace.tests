@@ -140,3 +140,30 @@ test "an app that's spared in its own grace keeps a helper in grace, and that on
   for app in [picker, notes] { phone.set_visibility(app, :hidden) }
   expect phone.reclaim(10, sparing: notes) == Reclaimed { ended: [], shortfall: 10 }
 }
+
+test "grace only brings a process forward while it ranks background" {
+  var phone = with_grace()
+  music = phone.start("music", :perceptible)
+  notes = phone.start("notes", :visible)
+  shop = phone.start("shop", :focused)
+  phone.set_visibility(notes, :hidden)
+  expect phone.next_to_end() == notes
+
+  binding = phone.bind(shop, notes, cap: :perceptible)
+  expect phone.next_to_end() == music
+
+  phone.unbind(binding)
+  expect phone.next_to_end() == notes
+  expect phone.explain(notes) == "notes (held for grace until 5000)"
+}
+
+test "a helper in grace waits for its app in grace, and then goes before a backup" {
+  var phone = with_grace()
+  backup = phone.start("backup", :working, memory: 10)
+  picker = phone.start("picker", :visible, memory: 10)
+  editor = phone.start("editor", :focused, memory: 10)
+  phone.bind(editor, picker)
+  for app in [picker, editor] { phone.set_visibility(app, :hidden) }
+  expect phone.members(:low_queue) == [editor, backup, picker]
+  expect phone.reclaim(30).ended.map(each => each.process) == [editor, picker, backup]
+}

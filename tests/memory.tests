@@ -55,3 +55,16 @@ test "the largest sizes don't overflow" {
   reclaimed = phone.reclaim(1 << 56)
   expect reclaimed.ended.size == 2 and reclaimed.shortfall == 0
 }
+
+test "a cap of unneeded protects nothing, and the host isn't told who lost the service" {
+  var phone = Manager()
+  bank = phone.start("bank", :focused, memory: 180)
+  ads = phone.start("ads", memory: 40)
+  binding = phone.bind(bank, ads, cap: :unneeded)
+  expect phone.placement(ads) == :frozen and phone.explain(ads) == "ads (hidden)"
+
+  _ = phone.take_changes()
+  expect names(phone.reclaim(1)) == ["ads"]
+  expect not phone.is_bound(binding) and phone.rank(bank) == :focused
+  expect phone.take_changes() == []
+}

@@ -204,3 +204,16 @@ test "a helper that was passed over can change its turn, and those behind it sti
   expect names(phone.reclaim(1, sparing: backup)) == ["thumbnails", "ads", "previews"]
   expect phone.explain(disk) == "shop (focused) -> disk (capped at background)"
 }
+
+test "a client that isn't in the spared process's chain can be ended" {
+  var phone = Manager()
+  backup = phone.start("backup", :working, memory: 10)
+  sync = phone.start("sync", :working, memory: 20)
+  writer = phone.start("writer", memory: 100)
+  for client in [backup, sync] { phone.bind(client, writer) }
+  expect phone.explain(writer) == "backup (working) -> writer"
+
+  reclaimed = phone.reclaim(50, sparing: writer)
+  expect names(reclaimed) == ["sync"] and reclaimed.shortfall == 30
+  expect phone.explain(writer) == "backup (working) -> writer"
+}
