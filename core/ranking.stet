@@ -7,8 +7,14 @@
 // stronger process to support it, which ends the matter, or is reset to its own rank. Only when no
 // doubts remain do the reset ones take the best offer that's left, so the members of a cycle can't
 // vouch for each other.
+//
+// This file has the changes, and how ranks rise and fall. The rest of the module is in its parts:
+// - ranking_search.stet looks for that stronger process, and cuts the search short in a crowd.
+// - ranking_turns.stet gives each process a turn, which orders the ending of those of one rank.
+// - ranking_terms.stet defines the terms of the claims that other modules rely on.
+// - The other two serve only the proofs.
 
-part ranking_invariants, ranking_chains
+part ranking_search, ranking_turns, ranking_terms, ranking_invariants, ranking_chains
 
 import ./bindings { Bindings, Edge }
 import ./ranks { Rank, passed_rank, rank_count }
@@ -44,28 +50,8 @@ pub data Node {
   depth_limit: u32 = u32.max_value(),
 }
 
-// Processes of one rank are ended in this order. An app is any process whose own rank is above
-// :unneeded, and all the apps come before any helper that one of them may be using.
-pub type Turn =
-  // It's in grace, ranks :background and waits for nobody.
-  | ready_in_grace
-  // Any other that waits for nobody.
-  | ready
-  // An app that isn't in grace, and whose rank comes from a client of the same rank.
-  | dependent_app
-  // It's in grace, and another relies on it, or its rank comes from a client of the same rank.
-  | waiting_in_grace
-  // A hidden process whose rank comes through a cap, but which another relies on.
-  | needed_helper
-  // A hidden process whose rank comes from a client of the same rank.
-  | dependent_helper
-
 // A process that has lost the reason for this standing.
 type Doubt { process: u32, standing: Standing }
-
-// How many offers a search may pass for each binding that a reset would go through. Passing an
-// offer costs far less than recomputing a process.
-const offers_per_binding = 16
 
 fn is_more_urgent(a: Doubt, b: Doubt) -> Bool { a.standing.is_stronger_than(b.standing) }
 
@@ -102,22 +88,6 @@ pub fn Graph.new() -> Graph {
 }
 
 pub fn Graph.standing(self, process: u32) -> Standing { @nodes[process].standing }
-
-pub fn Graph.turn(self, process: u32) -> Turn {
-  Node { own_rank, is_in_grace, standing, .. } = @nodes[process]
-  if is_in_grace {
-    if standing.depth > 0 or @bindings.is_relied_on(process) { return :waiting_in_grace }
-    return if standing.rank == :background { :ready_in_grace } else { :ready }
-  }
-
-  if standing.support is none { return :ready }
-  if own_rank != :unneeded {
-    return if standing.depth > 0 { :dependent_app } else { :ready }
-  }
-
-  if standing.depth > 0 { return :dependent_helper }
-  if @bindings.is_relied_on(process) { :needed_helper } else { :ready }
-}
 
 // The number must be the next new one, or that of a process that was removed.
 pub fn Graph.add_process(edit self, process: u32, own_rank: Rank) {
@@ -263,15 +233,6 @@ fn Graph.unlink(edit self, binding: u32) {
   service = @bindings.edges[binding].service
   @bindings.remove(binding)
   @requeue_service(service)
-}
-
-// If a service is in grace or its rank comes through a cap, any of its bindings may decide its
-// turn.
-fn Graph.requeue_service(edit self, service: u32) {
-  Node { is_in_grace, standing, .. } = @nodes[service]
-  if standing.depth == 0 and (is_in_grace or standing.support is not none) {
-    @requeued.push(service)
-  }
 }
 
 // The standing that a binding's service would have with that binding as its support.
@@ -467,71 +428,6 @@ fn Graph.settle(edit self, doubt: Doubt) {
   @reset(doubt.process)
 }
 
-// Whether a binding's service could take its offer, and still be stronger than all that it
-// supports. So the offer can't come from one of those. It may come from a process that has yet to
-// fall, and then the service is doubted again.
-fn Graph.leaves_room(self, binding: u32) -> Bool {
-  Edge { client, service, .. } = @bindings.edges[binding]
-  client != service and @offer(binding).depth <= @nodes[service].depth_limit
-}
-
-// Looks for a binding whose offer is as strong as the standing in doubt, since a weaker one might
-// come from a process that this one supports. It returns the binding that it stopped at, or none if
-// it passed them all.
-//
-// The search only serves to avoid a reset. So in a crowd it also stops at a weaker offer that
-// leaves room, or once a reset would have been cheaper.
-fn Graph.search_offers(self, doubt: Doubt) -> u32? {
-  claim if result is some(last) { @bindings.is_into(last, doubt.process, doubt.standing.rank) }
-  claim every binding: u32 {
-    if @can_take_over(binding, doubt) { @bindings.is_left_into(result, binding) }
-  }
-
-  var next = @bindings.first_into(doubt.process, doubt.standing.rank), passed = 0, budget = 1
-  while next is some(binding) {
-    invariant if next is some(ahead) {
-      @bindings.is_into(ahead, doubt.process, doubt.standing.rank)
-    }
-
-    invariant every other: u32 {
-      if @can_take_over(other, doubt) { @bindings.is_left_into(next, other) }
-    }
-
-    if not doubt.standing.is_stronger_than(@offer(binding)) { return binding }
-    passed += 1
-    if passed >= offers_per_binding and @leaves_room(binding) { return binding }
-    if passed == budget * offers_per_binding {
-      if @can_recompute_within(doubt.process, budget) { return binding }
-      budget *= 2
-    }
-
-    next = @bindings.next_into(binding)
-  }
-
-  none
-}
-
-// Whether resetting a process, and all that might fall with it, would go through no more than this
-// many bindings. Finding out doesn't go through more either.
-fn Graph.can_recompute_within(self, process: u32, budget: Int) -> Bool {
-  var falling: List<u32> = [process], spent = 0
-  while falling.pop() is some(client) {
-    var next = @bindings.first_from(client)
-    while next is some(binding) {
-      invariant if next is some(ahead) { @bindings.is_from(ahead, client) }
-
-      if spent == budget { return false }
-      spent += 1
-      service = @bindings.edges[binding].service
-      Standing { rank, support, .. } = @standing(service)
-      if support == binding and not @nodes[client].own_rank.outranks(rank) { falling.push(service) }
-      next = @bindings.next_from(binding)
-    }
-  }
-
-  true
-}
-
 // Drops a process to its own rank, and doubts the services that relied on it for more.
 fn Graph.reset(edit self, process: u32) {
   proved require @can_reset(process)
@@ -583,100 +479,4 @@ fn Graph.best_improvement(self, process: u32) -> u32? {
   }
 
   none
-}
-
-// A binding as it was declared.
-pub data Use { client: u32, service: u32, cap: Rank }
-
-pub spec fn Graph.has(self, process: Int) -> Bool { @present.get(process) == true }
-
-// This is none if there's no such process.
-pub spec fn Graph.own_rank(self, process: Int) -> Rank? {
-  if @has(process) { @nodes.get(process)?.own_rank } else { none }
-}
-
-pub spec fn Graph.is_in_grace(self, process: Int) -> Bool {
-  @has(process) and @nodes.get(process)?.is_in_grace == true
-}
-
-// This is none if there's no such binding.
-pub spec fn Graph.use(self, binding: Int) -> Use? {
-  edge = @bindings.edges.get(binding) else return none
-  if @bindings.has(binding) {
-    Use { client: edge.client, service: edge.service, cap: edge.cap }
-  } else {
-    none
-  }
-}
-
-pub spec fn Graph.keeps_processes(self, before: Graph, but: u32?) -> Bool {
-  every process: u32 {
-    but == process
-      or (@own_rank(process) == before.own_rank(process)
-        and @is_in_grace(process) == before.is_in_grace(process))
-  }
-}
-
-pub spec fn Graph.keeps_bindings(self, before: Graph, but: u32?) -> Bool {
-  every binding: u32 { but == binding or @use(binding) == before.use(binding) }
-}
-
-// The bindings that have gone are this process's, and `dropped` lists each of them once.
-pub spec fn Graph.drops_only_those_of(self, before: Graph, process: u32) -> Bool {
-  every binding: u32 {
-    if @use(binding) == before.use(binding) {
-      @dropped.count_of(binding) == 0
-    } else {
-      @dropped.count_of(binding) == 1
-        and @use(binding) is none
-        and before.use(binding) is some(use)
-        and (use.client == process or use.service == process)
-    }
-  }
-}
-
-// `touched` and `requeued` have every process whose standing or turn differs, and none that's gone.
-pub spec fn Graph.lists_moves(self, before: Graph) -> Bool {
-  (every process in @touched { before.has(process) })
-    and (every process in @requeued { before.has(process) })
-    and @lists_all_moved(before)
-}
-
-// Nothing is left to do.
-pub spec fn Graph.is_at_rest(self) -> Bool {
-  @is_settled() and @doubts.is_empty() and @is_drained_above(-1)
-}
-
-// What holds between changes. It only compares neighbors, but it leaves just one possible
-// rank for each process, as proofs/rules_hold.stet shows.
-pub spec fn Graph.is_settled(self) -> Bool {
-  (every edge in @bindings.edges { @is_honored(edge) })
-    and every process in 0..@nodes.size { @is_justified(process) }
-}
-
-// The service has at least what the binding passes.
-pub spec fn Graph.is_honored(self, edge: Edge) -> Bool {
-  edge.client < @nodes.size
-    and edge.service < @nodes.size
-    and Int(edge.passed) == min(@level(edge.client), Int(edge.cap))
-    and @level(edge.service) >= Int(edge.passed)
-}
-
-// The process has its own rank, or else just what a binding from a stronger process passes it.
-pub spec fn Graph.is_justified(self, process: Int) -> Bool {
-  Node { own_rank, standing, .. } = @nodes.get(process) else return false
-  support = standing.support else return standing.rank == own_rank and standing.depth == 0
-  edge = @bindings.edges.get(support) else return false
-  client = @nodes.get(edge.client) else return false
-  edge.service == process
-    and edge.passed == standing.rank
-    and standing.rank.outranks(own_rank)
-    and client.standing.is_stronger_than(standing)
-    and (standing.depth == 0 or client.depth_limit < standing.depth)
-    and (standing.depth == 0) == client.standing.rank.outranks(standing.rank)
-}
-
-// A process's rank as a number.
-pub spec fn Graph.level(self, process: Int) -> Int {
-  if @nodes.get(process) is some(node) { Int(node.standing.rank) } else { 0 }
 }
