@@ -17,7 +17,7 @@ pub type Bindings {
 
   // Each client has one list of bindings. Each service has one for every rank that may be passed,
   // so that it finds its best offer without looking at a crowd of idle clients. In those, the
-  // newest offer comes first, and any that have been passed over come last.
+  // newest offer comes first, and any that a search has skipped come last.
   outgoing: Lists = Lists(),
   incoming: Lists = Lists(),
 

@@ -411,21 +411,18 @@ fn Graph.settle_doubts(edit self) {
   }
 }
 
+// Gives a process in doubt a new support, or else resets it.
 fn Graph.settle(edit self, doubt: Doubt) {
   proved require @can_reset(doubt.process) and @is_cut_off(doubt, none)
 
   claim @follows(old self) and @is_falling(none, none) and @disturbs_only(old self, doubt.process)
 
-  if @search_offers(doubt) is some(binding) {
-    @bindings.skip_to(binding)  // Otherwise every search would pass the same weak offers.
-    offer = @offer(binding)
-    if not doubt.standing.is_stronger_than(offer) or @leaves_room(binding) {
-      @assign(doubt.process, offer)
-      return
-    }
+  Stop { binding, reason } = @search_offers(doubt) else return @reset(doubt.process)
+  @bindings.skip_to(binding)  // Otherwise every search would begin with the same weak offers.
+  match reason {
+    :as_strong | :leaves_room => @assign(doubt.process, @offer(binding))
+    :reset_is_cheaper => @reset(doubt.process)
   }
-
-  @reset(doubt.process)
 }
 
 // Drops a process to its own rank, and doubts the services that relied on it for more.

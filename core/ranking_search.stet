@@ -3,23 +3,36 @@
 // clients, and then looking through them all can cost far more than the reset.
 part of ranking
 
-// How many offers a search may pass for each binding that a reset would go through. Passing an
-// offer costs far less than recomputing a process.
+// A search that has seen this many offers is in a crowd, and will settle for a weaker one.
+const crowd_size = 16
+
+// Looking at this many offers costs about as much as one of the bindings that a reset goes through.
 const offers_per_binding = 16
 
+// The binding that a search stopped at, and why.
+type Stop { binding: u32, reason: StopReason }
+
+type StopReason =
+  // Its offer is as strong as the standing in doubt.
+  | as_strong
+  // Its offer is weaker, but the service is in a crowd and can take it without disturbing anything.
+  | leaves_room
+  // Its offer won't do, and a reset would cost no more than the search already has.
+  | reset_is_cheaper
+
 // Looks for a binding whose offer is as strong as the standing in doubt, since a weaker one might
-// come from a process that this one supports. It returns the binding that it stopped at, or none if
-// it passed them all.
-//
-// The search only serves to avoid a reset. So in a crowd it also stops at a weaker offer that
-// leaves room, or once a reset would have been cheaper.
-fn Graph.search_offers(self, doubt: Doubt) -> u32? {
-  claim if result is some(last) { @bindings.is_into(last, doubt.process, doubt.standing.rank) }
-  claim every binding: u32 {
-    if @can_take_over(binding, doubt) { @bindings.is_left_into(result, binding) }
+// come from a process that this one supports. In a crowd it may stop sooner. It returns none if it
+// has seen every offer, and none will do.
+fn Graph.search_offers(self, doubt: Doubt) -> Stop? {
+  claim if result is some(stop) {
+    @bindings.is_into(stop.binding, doubt.process, doubt.standing.rank)
   }
 
-  var next = @bindings.first_into(doubt.process, doubt.standing.rank), passed = 0, budget = 1
+  claim every binding: u32 {
+    if @can_take_over(binding, doubt) { @bindings.is_left_into(result?.binding, binding) }
+  }
+
+  var next = @bindings.first_into(doubt.process, doubt.standing.rank), seen = 0, budget = 1
   while next is some(binding) {
     invariant if next is some(ahead) {
       @bindings.is_into(ahead, doubt.process, doubt.standing.rank)
@@ -29,11 +42,20 @@ fn Graph.search_offers(self, doubt: Doubt) -> u32? {
       if @can_take_over(other, doubt) { @bindings.is_left_into(next, other) }
     }
 
-    if not doubt.standing.is_stronger_than(@offer(binding)) { return binding }
-    passed += 1
-    if passed >= offers_per_binding and @leaves_room(binding) { return binding }
-    if passed == budget * offers_per_binding {
-      if @can_recompute_within(doubt.process, budget) { return binding }
+    if not doubt.standing.is_stronger_than(@offer(binding)) {
+      return Stop { binding, reason: :as_strong }
+    }
+
+    seen += 1
+    if seen >= crowd_size and @leaves_room(binding) {
+      return Stop { binding, reason: :leaves_room }
+    }
+
+    if seen == budget * offers_per_binding {
+      if @can_recompute_within(doubt.process, budget) {
+        return Stop { binding, reason: :reset_is_cheaper }
+      }
+
       budget *= 2
     }
 
