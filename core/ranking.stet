@@ -33,6 +33,10 @@ pub data Standing {
   depth: Size = 0,
 }
 
+// Whether the rank comes from a client of the same rank, and so is neither the process's own nor
+// lowered by a cap.
+pub fn Standing.is_from_an_equal(self) -> Bool { @depth > 0 }
+
 // Supports always lead from a stronger process to a weaker one.
 pub fn Standing.is_stronger_than(self, other: Standing) -> Bool {
   if @rank == other.rank { @depth < other.depth } else { @rank.outranks(other.rank) }
@@ -250,7 +254,7 @@ fn Graph.assign(edit self, process: u32, standing: Standing) {
 
   @nodes[process].standing = standing
   @touched.push(process)
-  if standing.depth > 0 and standing.support is some(support) {
+  if standing.is_from_an_equal() and standing.support is some(support) {
     edit client = @nodes[@bindings.edges[support].client]
     if standing.depth <= client.depth_limit { client.depth_limit = u32(standing.depth - 1) }
   }

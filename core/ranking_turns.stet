@@ -21,16 +21,16 @@ pub type Turn =
 pub fn Graph.turn(self, process: u32) -> Turn {
   Node { own_rank, is_in_grace, standing, .. } = @nodes[process]
   if is_in_grace {
-    if standing.depth > 0 or @bindings.is_relied_on(process) { return :waiting_in_grace }
+    if standing.is_from_an_equal() or @bindings.is_relied_on(process) { return :waiting_in_grace }
     return if standing.rank == :background { :ready_in_grace } else { :ready }
   }
 
   if standing.support is none { return :ready }
   if own_rank != :unneeded {
-    return if standing.depth > 0 { :dependent_app } else { :ready }
+    return if standing.is_from_an_equal() { :dependent_app } else { :ready }
   }
 
-  if standing.depth > 0 { return :dependent_helper }
+  if standing.is_from_an_equal() { return :dependent_helper }
   if @bindings.is_relied_on(process) { :needed_helper } else { :ready }
 }
 
@@ -38,7 +38,7 @@ pub fn Graph.turn(self, process: u32) -> Turn {
 // turn.
 fn Graph.requeue_service(edit self, service: u32) {
   Node { is_in_grace, standing, .. } = @nodes[service]
-  if standing.depth == 0 and (is_in_grace or standing.support is not none) {
+  if not standing.is_from_an_equal() and (is_in_grace or standing.support is not none) {
     @requeued.push(service)
   }
 }

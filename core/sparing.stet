@@ -2,7 +2,7 @@
 // the choice is only ever among the least important, and never falls on a process in its chain, or
 // on a helper of an app in that chain.
 
-import ./ranking { Graph, Standing, Turn, Use }
+import ./ranking { Graph, Turn, Use }
 import ./roster { Roster, list_for }
 import ./schedule { Schedule }
 
@@ -98,7 +98,7 @@ fn equals_in_chain(graph: Graph, spared: u32) -> Set<u32> {
   claim are_equals_in_chain(graph, spared, result)
 
   var found = Set<u32>(), last = spared
-  while graph.standing(last) is Standing { support: some(support), depth: 1.., .. } {
+  while graph.standing(last).is_from_an_equal() and graph.standing(last).support is some(support) {
     invariant last == spared or found.has(last)
     invariant graph.weakness(last) <= graph.weakness(spared)
     invariant every other: u32 {
