@@ -762,7 +762,7 @@ fn Manager.next_to_reclaim(edit self, edit search: Sparing?) -> ProcessId? {
     @is_least_important(process)
       and not @is_helper(process)
       and if search is some(sparing) {
-        not sparing.is_kept(process.handle.slot)
+        not sparing.is_protected(process.handle.slot)
           and not @is_kept_with(process, @holder(sparing.spared))
       }
   } else {
@@ -774,11 +774,11 @@ fn Manager.next_to_reclaim(edit self, edit search: Sparing?) -> ProcessId? {
 
   edit sparing = search else return @next_to_end()
   slot = sparing.next_to_end(@graph, edit @schedule) else {
-    proof all_that_is_kept_stays(self, sparing)
+    proof all_that_is_protected_stays(self, sparing)
     return none
   }
 
-  proof first_not_kept_may_end(self, sparing, slot)
+  proof first_unprotected_may_end(self, sparing, slot)
   @id_at(slot)
 }
 

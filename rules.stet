@@ -319,8 +319,8 @@ pub spec fn Manager.is_least_important(self, process: ProcessId) -> Bool {
   @has(process) and every other: ProcessId { not @has(other) or @level(process) <= @level(other) }
 }
 
-// The process is in the spared one's chain. Or else an app in that chain depends on it, and it's
-// hidden with no hold but grace.
+// Sparing protects the process. It's in the spared one's chain, or else an app in that chain
+// depends on it, and it's hidden with no hold but grace.
 pub spec fn Manager.is_kept_with(self, process: ProcessId, spared: ProcessId) -> Bool {
   @is_in_chain(process, spared)
     or ((not @is_app(process) or @is_in_grace(process)) and any app: ProcessId {

@@ -1,6 +1,6 @@
 // Chooses whom to end during one call for memory that spares a process. That process remains, so
-// the choice is only ever among the least important, and never falls on a process in its chain, or
-// on a helper of an app in that chain.
+// the choice is only ever among the least important. The spared process, the others in its chain,
+// and the helpers of the apps in that chain are *protected*, and the call passes over them.
 
 import ./ranking { Graph, Turn, Use }
 import ./roster { Roster, list_for }
@@ -10,10 +10,10 @@ pub type Sparing {
   pub readonly spared: u32,
 
   // The others in its chain that have its rank. The rest of the chain outranks it, and so is safe.
-  clients: Set<u32>? = none,
+  equals: Set<u32>? = none,
 
-  // The apps among it and those clients, and their helpers. Most calls never reach the turn of a
-  // client or a helper, so each set is only found then. Ending any other process changes neither.
+  // The apps among it and those equals, and their helpers. Most calls never reach the turn of an
+  // equal or a helper, so each set is only found then. Ending any other process changes neither.
   apps_and_helpers: Set<u32>? = none,
 }
 
@@ -22,44 +22,44 @@ pub fn Sparing.start(spared: u32, edit schedule: Schedule) -> Sparing {
   Sparing { spared }
 }
 
-// Returns the first process of the lowest rank that needn't be kept.
+// Returns the first process of the lowest rank that isn't protected.
 pub fn Sparing.next_to_end(edit self, graph: Graph, edit schedule: Schedule) -> u32? {
   proved require graph.is_settled()
     and schedule.matches(graph)
-    and @fits(graph)
-    and @keeps_passed(schedule.roster)
+    and @is_up_to_date(graph)
+    and @protects_all_passed(schedule.roster)
 
-  claim @spared == old @spared and @fits(graph) and @keeps_passed(schedule.roster)
+  claim @spared == old @spared and @is_up_to_date(graph) and @protects_all_passed(schedule.roster)
   claim schedule.keeps_places(old schedule)
   claim if result is some(process) {
     graph.has(process)
       and (every other: u32 {
         if graph.has(other) { graph.level(process) <= graph.level(other) }
       })
-      and @keeps_all_before(schedule.roster, schedule.roster.place(process))
-      and @is_ready_for(graph, process, graph.turn(process))
+      and @protects_all_before(schedule.roster, schedule.roster.place(process))
+      and @is_known_unprotected(graph, process, graph.turn(process))
   } else {
     any lowest: u32 {
-      @is_kept(lowest)
-        and @keeps_all_before(schedule.roster, (graph.level(lowest) + 1) * Turn.all.size)
+      @is_protected(lowest)
+        and @protects_all_before(schedule.roster, (graph.level(lowest) + 1) * Turn.all.size)
     }
   }
 
   lowest = graph.standing(try schedule.roster.next_to_end()).rank
   for at, turn in Turn.all {
-    invariant @fits(graph)
-      and @keeps_passed(schedule.roster)
+    invariant @is_up_to_date(graph)
+      and @protects_all_passed(schedule.roster)
       and schedule.keeps_places(old schedule)
-    invariant @keeps_all_before(schedule.roster, Int(lowest) * Turn.all.size + at)
+    invariant @protects_all_before(schedule.roster, Int(lowest) * Turn.all.size + at)
 
     list = list_for(lowest, turn)
     while schedule.roster.next_in(list) is some(process) {
-      invariant @fits(graph)
-        and @keeps_passed(schedule.roster)
+      invariant @is_up_to_date(graph)
+        and @protects_all_passed(schedule.roster)
         and schedule.keeps_places(old schedule)
-      invariant @keeps_all_before(schedule.roster, list)
+      invariant @protects_all_before(schedule.roster, list)
 
-      if not @keeps(graph, process, turn) { return process }
+      if not @protects(graph, process, turn) { return process }
       schedule.pass_over(process)
     }
   }
@@ -67,32 +67,34 @@ pub fn Sparing.next_to_end(edit self, graph: Graph, edit schedule: Schedule) -> 
   none
 }
 
-fn Sparing.keeps(edit self, graph: Graph, process: u32, turn: Turn) -> Bool {
-  proved require graph.is_settled() and @fits(graph)
+// Whether the call has to pass over a process of the lowest rank, which has this turn. This finds
+// the equals and the helpers when they first matter.
+fn Sparing.protects(edit self, graph: Graph, process: u32, turn: Turn) -> Bool {
+  proved require graph.is_settled() and @is_up_to_date(graph)
 
-  claim @spared == old @spared and @fits(graph) and (not result or @is_kept(process))
+  claim @spared == old @spared and @is_up_to_date(graph) and (not result or @is_protected(process))
   claim every other: u32 {
-    if (old self).is_kept(other) { @is_kept(other) }
+    if (old self).is_protected(other) { @is_protected(other) }
   }
 
-  claim result or @is_ready_for(graph, process, turn)
+  claim result or @is_known_unprotected(graph, process, turn)
 
   if process == @spared { return true }
   if graph.standing(process).rank != graph.standing(@spared).rank { return false }
-  if @clients is none { @clients = equals_in_chain(graph, @spared) }
-  clients = @clients else panic("they were just found")
-  if clients.has(process) { return true }
+  if @equals is none { @equals = find_equals_in_chain(graph, @spared) }
+  equals = @equals else panic("they were just found")
+  if equals.has(process) { return true }
 
   // By a helper's turn, the apps ahead of it have gone, so only those in the chain can need it.
   if @apps_and_helpers is none and is_for_helpers(turn) {
-    @apps_and_helpers = find_apps_and_helpers(graph, @spared, clients)
+    @apps_and_helpers = find_apps_and_helpers(graph, @spared, equals)
   }
 
   @apps_and_helpers is some(found) and found.has(process)
 }
 
 // Returns the others in a process's chain that have the same rank as it.
-fn equals_in_chain(graph: Graph, spared: u32) -> Set<u32> {
+fn find_equals_in_chain(graph: Graph, spared: u32) -> Set<u32> {
   proved require graph.is_settled() and graph.has(spared)
 
   claim are_equals_in_chain(graph, spared, result)
@@ -124,15 +126,15 @@ fn equals_in_chain(graph: Graph, spared: u32) -> Set<u32> {
   found
 }
 
-// Returns the apps among the spared process and its clients, and what they reach through bindings
+// Returns the apps among the spared process and its equals, and what they reach through bindings
 // with no cap. This stops at any other app that isn't in grace, which may be ended, and whose
 // helpers are safe until then.
-fn find_apps_and_helpers(graph: Graph, spared: u32, clients: Set<u32>) -> Set<u32> {
-  proved require graph.has(spared) and are_equals_in_chain(graph, spared, clients)
+fn find_apps_and_helpers(graph: Graph, spared: u32, equals: Set<u32>) -> Set<u32> {
+  proved require graph.has(spared) and are_equals_in_chain(graph, spared, equals)
 
   claim is_reached(graph, spared, result) and is_closed(graph, result, result.size)
 
-  var found = clients.filter(client => is_app(graph, client)), done = 0
+  var found = equals.filter(equal => is_app(graph, equal)), done = 0
   if is_app(graph, spared) { found.add(spared) }
   while done < found.size {
     // Only helpers have been found, and the bindings of those that are done lead to no more.
@@ -173,11 +175,14 @@ pub fn is_for_helpers(turn: Turn) -> Bool {
 
 // ## Terms for the claims
 
-pub spec fn Sparing.is_kept(self, process: u32) -> Bool {
-  process == @spared or (@clients is some(clients) and clients.has(process)) or @has_found(process)
+// The process is protected, going by what has been found so far.
+pub spec fn Sparing.is_protected(self, process: u32) -> Bool {
+  process == @spared
+    or (@equals is some(equals) and equals.has(process))
+    or @is_found_app_or_helper(process)
 }
 
-pub spec fn Sparing.has_found(self, process: u32) -> Bool {
+pub spec fn Sparing.is_found_app_or_helper(self, process: u32) -> Bool {
   @apps_and_helpers is some(found) and found.has(process)
 }
 
@@ -186,25 +191,26 @@ pub spec fn Sparing.found_at(self, process: u32) -> Int {
   @apps_and_helpers?.position(process) else 0
 }
 
-pub spec fn Sparing.keeps_all_before(self, roster: Roster, list: Int) -> Bool {
+// Every process in the roster's earlier lists is protected.
+pub spec fn Sparing.protects_all_before(self, roster: Roster, list: Int) -> Bool {
   every process: u32 {
-    if roster.has(process) and roster.place(process) < list { @is_kept(process) }
+    if roster.has(process) and roster.place(process) < list { @is_protected(process) }
   }
 }
 
-// The process ranks apart from the spared one. Or else it isn't kept, though all has been found
-// that could be in its turn.
-pub spec fn Sparing.is_ready_for(self, graph: Graph, process: u32, turn: Turn) -> Bool {
+// Finding more couldn't protect this process, if it has the lowest rank. Either the spared one has
+// another rank, or it's in neither set, though each that matters in its turn has been found.
+pub spec fn Sparing.is_known_unprotected(self, graph: Graph, process: u32, turn: Turn) -> Bool {
   graph.level(process) != graph.level(@spared)
-    or (not @is_kept(process)
-      and @clients is not none
+    or (not @is_protected(process)
+      and @equals is not none
       and (@apps_and_helpers is not none or not is_for_helpers(turn)))
 }
 
-// The spared process exists, and any clients and helpers that were found are just those it has now.
-pub spec fn Sparing.fits(self, graph: Graph) -> Bool {
+// The spared process exists, and any equals and helpers that were found are just those it has now.
+pub spec fn Sparing.is_up_to_date(self, graph: Graph) -> Bool {
   graph.has(@spared)
-    and (if @clients is some(clients) { are_equals_in_chain(graph, @spared, clients) })
+    and (if @equals is some(equals) { are_equals_in_chain(graph, @spared, equals) })
     and if @apps_and_helpers is some(found) {
       is_reached(graph, @spared, found) and is_closed(graph, found, found.size)
     }
@@ -216,9 +222,9 @@ pub spec fn is_equal_in_chain(graph: Graph, spared: u32, process: u32) -> Bool {
     and graph.level(process) == graph.level(spared)
 }
 
-spec fn are_equals_in_chain(graph: Graph, spared: u32, clients: Set<u32>) -> Bool {
+spec fn are_equals_in_chain(graph: Graph, spared: u32, equals: Set<u32>) -> Bool {
   every process: u32 {
-    clients.has(process) == (process != spared and is_equal_in_chain(graph, spared, process))
+    equals.has(process) == (process != spared and is_equal_in_chain(graph, spared, process))
   }
 }
 
@@ -226,8 +232,9 @@ pub spec fn is_app_in_chain(graph: Graph, spared: u32, process: u32) -> Bool {
   is_equal_in_chain(graph, spared, process) and graph.own_rank(process) != :unneeded
 }
 
-pub spec fn Sparing.keeps_passed(self, roster: Roster) -> Bool {
-  every process: u32 { not roster.is_passed(process) or @is_kept(process) }
+// Only protected processes have been passed over.
+pub spec fn Sparing.protects_all_passed(self, roster: Roster) -> Bool {
+  every process: u32 { not roster.is_passed(process) or @is_protected(process) }
 }
 
 spec fn leads_to_helper(graph: Graph, use: Use) -> Bool {

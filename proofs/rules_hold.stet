@@ -149,13 +149,14 @@ proof fn first_in_roster_may_end(phone: Manager, process: ProcessId) {
 // ## Sparing
 
 spec fn Manager.can_resume(self, sparing: Sparing) -> Bool {
-  sparing.fits(@graph) and sparing.keeps_passed(@schedule.roster)
+  sparing.is_up_to_date(@graph) and sparing.protects_all_passed(@schedule.roster)
 }
 
-// Ending a process that isn't kept changes neither the chain nor a helper.
+// Ending a process that isn't protected changes neither the chain nor a helper.
 proof fn stop_leaves_it_sound(before: Manager, after: Manager, sparing: Sparing, slot: u32) {
   require before.can_resume(sparing), not before.graph.is_in_chain(slot, sparing.spared)
-  require not sparing.is_kept(slot), after.schedule.roster.passes_no_more(before.schedule.roster)
+  require not sparing.is_protected(slot),
+    after.schedule.roster.passes_no_more(before.schedule.roster)
   require after.graph.keeps_processes(before.graph, but: slot), not after.graph.has(slot)
   require after.graph.drops_only_those_of(before.graph, slot)
   require after.graph.keeps_chains_without(before.graph, slot)
@@ -174,26 +175,26 @@ proof fn stop_leaves_it_sound(before: Manager, after: Manager, sparing: Sparing,
   }
 }
 
-// It's a least important process, all that's ahead of it is kept, and it wasn't found to be.
+// It's a least important process, all that's ahead of it is protected, and it's known not to be.
 spec fn Manager.is_chosen(self, sparing: Sparing, slot: u32) -> Bool {
-  sparing.fits(@graph)
+  sparing.is_up_to_date(@graph)
     and @graph.has(slot)
     and @graph.level(slot) <= @graph.level(sparing.spared)
-    and sparing.keeps_all_before(@schedule.roster, @schedule.roster.place(slot))
-    and sparing.is_ready_for(@graph, slot, @graph.turn(slot))
+    and sparing.protects_all_before(@schedule.roster, @schedule.roster.place(slot))
+    and sparing.is_known_unprotected(@graph, slot, @graph.turn(slot))
 }
 
-// An app that depends on it would be ahead of it or in the chain, and so kept with its helpers.
-proof fn first_not_kept_may_end(phone: Manager, sparing: Sparing, slot: u32) {
+// An app that depends on it would be ahead of it or in the chain, and so protect its helpers.
+proof fn first_unprotected_may_end(phone: Manager, sparing: Sparing, slot: u32) {
   process = phone.holder(slot)
   spared = phone.holder(sparing.spared)
 
   require phone.is_chosen(sparing, slot)
 
-  claim not sparing.is_kept(slot)
+  claim not sparing.is_protected(slot)
   claim not phone.is_helper(process) and not phone.is_kept_with(process, spared)
 
-  all_that_is_kept_stays(phone, sparing)
+  all_that_is_protected_stays(phone, sparing)
   ranking.chain_ranks_as_high(phone.graph, slot, sparing.spared)
   prove every app: ProcessId {
     every links: Int {
@@ -202,7 +203,7 @@ proof fn first_not_kept_may_end(phone: Manager, sparing: Sparing, slot: u32) {
   } by {
     if phone.must_outlast(process, app) and phone.depends_on(app, process, links) {
       app_is_ahead(phone, app, process, links)
-      no_kept_app_needs(phone, sparing, slot, app, links)
+      no_protected_app_needs(phone, sparing, slot, app, links)
     }
   }
 
@@ -221,12 +222,12 @@ proof fn first_not_kept_may_end(phone: Manager, sparing: Sparing, slot: u32) {
         and phone.depends_on(app, process, links) {
       ranking.chain_ranks_as_high(phone.graph, app.handle.slot, sparing.spared)
       helper_keeps_up(phone, app, process, links)
-      no_kept_app_needs(phone, sparing, slot, app, links)
+      no_protected_app_needs(phone, sparing, slot, app, links)
     }
   }
 }
 
-proof fn no_kept_app_needs(
+proof fn no_protected_app_needs(
   phone: Manager,
   sparing: Sparing,
   slot: u32,
@@ -237,7 +238,7 @@ proof fn no_kept_app_needs(
 
   require phone.is_chosen(sparing, slot), not phone.is_app(process) or phone.is_in_grace(process)
   require phone.is_app(app),
-    sparing.is_kept(app.handle.slot),
+    sparing.is_protected(app.handle.slot),
     phone.level(app) >= phone.graph.level(sparing.spared)
 
   claim not phone.depends_on(app, process, links)
@@ -247,7 +248,7 @@ proof fn no_kept_app_needs(
     graph_knows_grace(phone, app)
     graph_knows_grace(phone, process)
     apps_ahead_are_found(phone, sparing, slot)
-    prove sparing.has_found(app.handle.slot)
+    prove sparing.is_found_app_or_helper(app.handle.slot)
     helper_is_found(phone, sparing, app, process, links, phone.level(process))
   }
 }
@@ -259,7 +260,7 @@ spec fn Manager.has_found_apps(self, sparing: Sparing, level: Int) -> Bool {
         and @graph.own_rank(app) != :unneeded
         and not @graph.is_in_grace(app)
         and @graph.level(app) <= level {
-      sparing.has_found(app)
+      sparing.is_found_app_or_helper(app)
     }
   }
 }
@@ -280,12 +281,12 @@ proof fn helper_is_found(
   links: Int,
   level: Int,
 ) {
-  require sparing.fits(phone.graph), phone.has_found_apps(sparing, level)
-  require sparing.has_found(app.handle.slot)
+  require sparing.is_up_to_date(phone.graph), phone.has_found_apps(sparing, level)
+  require sparing.is_found_app_or_helper(app.handle.slot)
   decreases max(links, 0)
 
   claim if phone.depends_on(app, helper, links) and phone.level(helper) <= level {
-    sparing.has_found(helper.handle.slot)
+    sparing.is_found_app_or_helper(helper.handle.slot)
   }
 
   if links > 0 {
@@ -294,7 +295,7 @@ proof fn helper_is_found(
           and binding.cap == :focused
           and phone.depends_on(app, binding.client, links - 1)
           and phone.level(binding.service) <= level {
-        sparing.has_found(binding.service.handle.slot)
+        sparing.is_found_app_or_helper(binding.service.handle.slot)
       }
     } by {
       if phone.binding(id) is some(binding) {
@@ -304,20 +305,20 @@ proof fn helper_is_found(
   }
 }
 
-// Nothing is kept but the chain and its apps' helpers, which rank at least as high as the spared
-// one.
-proof fn all_that_is_kept_stays(phone: Manager, sparing: Sparing) {
+// Nothing is protected but the chain and its apps' helpers, which rank at least as high as the
+// spared one.
+proof fn all_that_is_protected_stays(phone: Manager, sparing: Sparing) {
   spared = phone.holder(sparing.spared)
 
-  require sparing.fits(phone.graph)
+  require sparing.is_up_to_date(phone.graph)
 
   claim every slot: u32 {
-    if sparing.is_kept(slot) {
+    if sparing.is_protected(slot) {
       phone.is_kept_with(phone.holder(slot), spared)
         and phone.graph.level(slot) >= phone.level(spared)
     }
   } by {
-    if sparing.has_found(slot) {
+    if sparing.is_found_app_or_helper(slot) {
       chain_depends_on(phone, sparing, slot, sparing.found_at(slot))
     }
   }
@@ -330,10 +331,10 @@ spec fn Manager.is_used_by_chain(self, spared: u32, slot: u32, links: Int) -> Bo
 }
 
 proof fn chain_depends_on(phone: Manager, sparing: Sparing, slot: u32, links: Int) {
-  require sparing.fits(phone.graph)
+  require sparing.is_up_to_date(phone.graph)
   decreases max(links, 0)
 
-  claim if sparing.has_found(slot) and sparing.found_at(slot) <= links {
+  claim if sparing.is_found_app_or_helper(slot) and sparing.found_at(slot) <= links {
     phone.is_used_by_chain(sparing.spared, slot, links)
   }
 
@@ -344,7 +345,7 @@ proof fn chain_depends_on(phone: Manager, sparing: Sparing, slot: u32, links: In
     prove every binding: u32 {
       if phone.graph.use(binding) is some(use)
           and use.cap == :focused
-          and sparing.has_found(use.client)
+          and sparing.is_found_app_or_helper(use.client)
           and sparing.found_at(use.client) < links {
         phone.is_used_by_chain(sparing.spared, use.service, links)
       }
