@@ -303,13 +303,21 @@ pub spec fn Manager.is_in_grace(self, process: ProcessId) -> Bool {
     and every id: HoldId { (@in_force(id)?.process == process) == (id == grace) }
 }
 
-// A hidden process that some app depends on. Either it isn't held, or it's in grace and that app
-// isn't.
+// It's hidden, with no hold but grace.
+spec fn Manager.can_be_helper(self, process: ProcessId) -> Bool {
+  not @is_app(process) or @is_in_grace(process)
+}
+
+// The helper has to outlast this app, if the app depends on it. One in grace needn't outlast
+// another in grace.
+spec fn Manager.must_outlast(self, helper: ProcessId, app: ProcessId) -> Bool {
+  @is_app(app) and @can_be_helper(helper) and not (@is_in_grace(helper) and @is_in_grace(app))
+}
+
+// Some app depends on the process, which has to outlast it.
 pub spec fn Manager.is_helper(self, process: ProcessId) -> Bool {
-  @visibility(process) == :hidden and any app: ProcessId {
-    @is_app(app)
-      and (not @is_held(process) or (@is_in_grace(process) and not @is_in_grace(app)))
-      and any links: Int { @depends_on(app, process, links) }
+  @has(process) and any app: ProcessId {
+    @must_outlast(process, app) and any links: Int { @depends_on(app, process, links) }
   }
 }
 
@@ -320,10 +328,10 @@ pub spec fn Manager.is_least_important(self, process: ProcessId) -> Bool {
 }
 
 // Sparing protects the process. It's in the spared one's chain, or else an app in that chain
-// depends on it, and it's hidden with no hold but grace.
+// depends on it, and it can be a helper.
 pub spec fn Manager.is_kept_with(self, process: ProcessId, spared: ProcessId) -> Bool {
   @is_in_chain(process, spared)
-    or ((not @is_app(process) or @is_in_grace(process)) and any app: ProcessId {
+    or (@can_be_helper(process) and any app: ProcessId {
       @is_in_chain(app, spared)
         and @is_app(app)
         and any links: Int { @depends_on(app, process, links) }

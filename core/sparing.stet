@@ -237,9 +237,13 @@ pub spec fn Sparing.protects_all_passed(self, roster: Roster) -> Bool {
   every process: u32 { not roster.is_passed(process) or @is_protected(process) }
 }
 
+// It's hidden, with no hold but grace. The claims check `can_be_helper` against this.
+spec fn has_grace_at_most(graph: Graph, process: u32) -> Bool {
+  graph.own_rank(process) == :unneeded or graph.is_in_grace(process)
+}
+
 spec fn leads_to_helper(graph: Graph, use: Use) -> Bool {
-  use.cap == :focused
-    and (graph.own_rank(use.service) == :unneeded or graph.is_in_grace(use.service))
+  use.cap == :focused and has_grace_at_most(graph, use.service)
 }
 
 // The apps are there, and each of the others is a helper of one that was found before it. That
@@ -249,7 +253,7 @@ spec fn is_reached(graph: Graph, spared: u32, found: Set<u32>) -> Bool {
     if is_app_in_chain(graph, spared, process) {
       found.has(process)
     } else if found.has(process) {
-      graph.own_rank(process) == :unneeded or graph.is_in_grace(process)
+      has_grace_at_most(graph, process)
     }
   })
     and every process: u32 {

@@ -107,11 +107,6 @@ proof fn graph_knows_grace(phone: Manager, process: ProcessId) {
   }
 }
 
-// The helper has to outlast this app, if it depends on it.
-spec fn Manager.must_outlast(self, helper: ProcessId, app: ProcessId) -> Bool {
-  @is_app(app) and (not @is_app(helper) or (@is_in_grace(helper) and not @is_in_grace(app)))
-}
-
 proof fn app_is_ahead(phone: Manager, app: ProcessId, helper: ProcessId, links: Int) {
   roster = phone.schedule.roster
 
@@ -209,16 +204,14 @@ proof fn first_unprotected_may_end(phone: Manager, sparing: Sparing, slot: u32) 
 
   prove every app: ProcessId {
     every links: Int {
-      if phone.is_in_chain(app, spared)
-          and phone.is_app(app)
-          and (not phone.is_app(process) or phone.is_in_grace(process)) {
+      if phone.is_in_chain(app, spared) and phone.is_app(app) and phone.can_be_helper(process) {
         not phone.depends_on(app, process, links)
       }
     }
   } by {
     if phone.is_in_chain(app, spared)
         and phone.is_app(app)
-        and (not phone.is_app(process) or phone.is_in_grace(process))
+        and phone.can_be_helper(process)
         and phone.depends_on(app, process, links) {
       ranking.chain_ranks_as_high(phone.graph, app.handle.slot, sparing.spared)
       helper_keeps_up(phone, app, process, links)
@@ -236,7 +229,7 @@ proof fn no_protected_app_needs(
 ) {
   process = phone.holder(slot)
 
-  require phone.is_chosen(sparing, slot), not phone.is_app(process) or phone.is_in_grace(process)
+  require phone.is_chosen(sparing, slot), phone.can_be_helper(process)
   require phone.is_app(app),
     sparing.is_protected(app.handle.slot),
     phone.level(app) >= phone.graph.level(sparing.spared)
