@@ -107,19 +107,26 @@ proof fn graph_knows_grace(phone: Manager, process: ProcessId) {
   }
 }
 
-proof fn app_is_ahead(phone: Manager, app: ProcessId, helper: ProcessId, links: Int) {
+// Each app that a helper has to outlast has a lower rank than it, or an earlier turn.
+proof fn its_apps_are_ahead(phone: Manager, helper: ProcessId) {
   roster = phone.schedule.roster
 
-  require phone.must_outlast(helper, app), phone.depends_on(app, helper, links)
-
-  claim roster.place(app.handle.slot) < roster.place(helper.handle.slot)
-
-  helper_keeps_up(phone, app, helper, links)
-  graph_knows_grace(phone, app)
-  graph_knows_grace(phone, helper)
+  claim every app: ProcessId {
+    every links: Int {
+      if phone.must_outlast(helper, app) and phone.depends_on(app, helper, links) {
+        roster.place(app.handle.slot) < roster.place(helper.handle.slot)
+      }
+    }
+  } by {
+    if phone.must_outlast(helper, app) and phone.depends_on(app, helper, links) {
+      helper_keeps_up(phone, app, helper, links)
+      graph_knows_grace(phone, app)
+      graph_knows_grace(phone, helper)
+    }
+  }
 }
 
-// A helper of the lowest rank has an app of that rank, whose turn is earlier.
+// It can't be a helper, since no app is ahead of it.
 proof fn first_in_roster_may_end(phone: Manager, process: ProcessId) {
   roster = phone.schedule.roster
 
@@ -130,15 +137,7 @@ proof fn first_in_roster_may_end(phone: Manager, process: ProcessId) {
 
   claim phone.is_least_important(process) and not phone.is_helper(process)
 
-  prove every app: ProcessId {
-    every links: Int {
-      if phone.must_outlast(process, app) { not phone.depends_on(app, process, links) }
-    }
-  } by {
-    if phone.must_outlast(process, app) and phone.depends_on(app, process, links) {
-      app_is_ahead(phone, app, process, links)
-    }
-  }
+  its_apps_are_ahead(phone, process)
 }
 
 // ## Sparing
@@ -191,31 +190,24 @@ proof fn first_unprotected_may_end(phone: Manager, sparing: Sparing, slot: u32) 
 
   all_that_is_protected_stays(phone, sparing)
   ranking.chain_ranks_as_high(phone.graph, slot, sparing.spared)
+  its_apps_are_ahead(phone, process)
   prove every app: ProcessId {
     every links: Int {
-      if phone.must_outlast(process, app) { not phone.depends_on(app, process, links) }
-    }
-  } by {
-    if phone.must_outlast(process, app) and phone.depends_on(app, process, links) {
-      app_is_ahead(phone, app, process, links)
-      no_protected_app_needs(phone, sparing, slot, app, links)
-    }
-  }
-
-  prove every app: ProcessId {
-    every links: Int {
-      if phone.is_in_chain(app, spared) and phone.is_app(app) and phone.can_be_helper(process) {
-        not phone.depends_on(app, process, links)
+      if phone.is_app(app)
+          and phone.can_be_helper(process)
+          and phone.depends_on(app, process, links) {
+        not sparing.is_protected(app.handle.slot) and not phone.is_in_chain(app, spared)
       }
     }
   } by {
-    if phone.is_in_chain(app, spared)
-        and phone.is_app(app)
+    if phone.is_app(app)
         and phone.can_be_helper(process)
         and phone.depends_on(app, process, links) {
       ranking.chain_ranks_as_high(phone.graph, app.handle.slot, sparing.spared)
       helper_keeps_up(phone, app, process, links)
-      no_protected_app_needs(phone, sparing, slot, app, links)
+      if sparing.is_protected(app.handle.slot) {
+        no_protected_app_needs(phone, sparing, slot, app, links)
+      }
     }
   }
 }
