@@ -253,8 +253,7 @@ pub fn Manager.stop(edit self, process: ProcessId) -> ignorable Bool {
     @binding_slots.release(binding)
   }
 
-  @recomputed += @graph.touched.size
-  @schedule.follow(@graph)
+  finish_change(@graph, edit @schedule, edit @recomputed)
   @schedule.remove(slot)
   @process_slots.release(slot)
   true
@@ -296,8 +295,7 @@ pub fn Manager.set_visibility(edit self, process: ProcessId, visibility: Visibil
 
   details.visibility = visibility
   update_own_rank(edit @graph, slot, @processes[slot], @holds)
-  @recomputed += @graph.touched.size
-  @schedule.follow(@graph)
+  finish_change(@graph, edit @schedule, edit @recomputed)
 }
 
 // Sets how many milliseconds a process that's hidden from now on has to save its state. 0 is none.
@@ -344,8 +342,7 @@ pub fn Manager.bind(
   service_slot = @slot_of(service)
   handle = @binding_slots.acquire()
   @graph.add_binding(handle.slot, client_slot, service_slot, cap)
-  @recomputed += @graph.touched.size
-  @schedule.follow(@graph)
+  finish_change(@graph, edit @schedule, edit @recomputed)
   BindingId { handle }
 }
 
@@ -357,8 +354,7 @@ pub fn Manager.unbind(edit self, binding: BindingId) -> ignorable Bool {
 
   if not @is_bound(binding) { return false }
   @graph.remove_binding(binding.handle.slot)
-  @recomputed += @graph.touched.size
-  @schedule.follow(@graph)
+  finish_change(@graph, edit @schedule, edit @recomputed)
   @binding_slots.release(binding.handle.slot)
   true
 }
@@ -399,8 +395,7 @@ pub fn Manager.take_hold(
 
   serial = @holds.add(Terms { process: slot, reason, rank: granted, end })
   update_own_rank(edit @graph, slot, @processes[slot], @holds)
-  @recomputed += @graph.touched.size
-  @schedule.follow(@graph)
+  finish_change(@graph, edit @schedule, edit @recomputed)
   HoldId { serial }
 }
 
@@ -413,8 +408,7 @@ pub fn Manager.release(edit self, id: HoldId) -> ignorable Bool {
   terms = @holds.remove(id.serial) else return false
   slot = terms.process
   update_own_rank(edit @graph, slot, @processes[slot], @holds)
-  @recomputed += @graph.touched.size
-  @schedule.follow(@graph)
+  finish_change(@graph, edit @schedule, edit @recomputed)
   true
 }
 
@@ -735,7 +729,22 @@ pub fn Manager.explain(self, process: ProcessId) -> Text fails NoSuchProcess {
   text
 }
 
-// Tells the graph what a process's visibility and holds now give it.
+// Counts the work of the graph's latest change, and brings the schedule up to date with it. A call
+// that needs this and leaves it out can't prove Manager's claims.
+//
+// This and `update_own_rank` take fields because those claims don't hold partway through a call, so
+// the Manager itself can't be passed on.
+inline fn finish_change(graph: Graph, edit schedule: Schedule, edit recomputed: Int) {
+  recomputed += graph.touched.size
+  schedule.follow(graph)
+}
+
+// Tells the graph what rank a process's visibility and holds now give it, and whether it's in
+// grace.
+//
+// Grace is a special case because the graph can't tell it from any other :background hold, and a
+// process whose only hold is grace has a different place in the order of ending. Such a process is
+// hidden, so its own rank is :background, and there's no need to search its holds again.
 inline fn update_own_rank(edit graph: Graph, slot: u32, details: Process, holds: Holds) {
   if details.grace is some(grace) and holds.is_alone(grace.serial) {
     graph.set_own_rank(slot, :background, is_in_grace: true)
