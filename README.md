@@ -134,7 +134,7 @@ These times are from one run of bench/main.stet at each size.
 | Run one of those holds out | 0.24 µs | 0.38 µs |
 
 ## What's proved, and what's tested
-These are proved of the calls above, for any Manager and after any sequence of calls. The claims are in importance.stet and proved.stet, and rules.stet defines their terms.
+These are proved of the calls above, for any Manager and after any sequence of calls. The claims are in importance.stet and proved.stet, and terms.stet defines their terms.
 - **Ranks.** `rank` gives exactly what a full recalculation from the visibilities, bindings and holds in force would. `start`, `stop`, `set_visibility`, `bind` and `unbind` change just the visibilities and bindings that they say, and fail only if they're given a process that doesn't exist. The calls for holds change no visibility or binding.
 - **Holds.** `take_hold` gives the rank and end described above, and is refused in just those cases, with nothing changed. No call renews or raises a hold, gives one to a process that was already hidden, or gives one a higher rank than its process's visibility had earned. A hold goes only when it's released or runs out, when its process goes, or, if it's grace, when its process is shown.
 - **The clock.** No hold is in force at or after its end. `advance_to` refuses only an earlier time, and removes and reports just the holds that are due, in order. `next_hold_end` is the soonest end. If every process is hidden, all are frozen once the last hold has run out.

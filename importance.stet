@@ -1,9 +1,12 @@
 // A process manager that passes importance from visible apps to the services that they use, and
 // decides who runs, who is frozen and who is ended.
+//
+// Each call's claims say what it promises, in words that terms.stet defines. The promises that span
+// several calls are in proved.stet, and proofs/ has only the steps that the prover needs.
 
 pub module
 
-part rules, proofs/rules_hold
+part terms, proofs/manager_lemmas
 
 import ./core/holds { Holds, Terms }
 import ./core/ranking { Graph }

@@ -1,4 +1,5 @@
-// Laws that span several calls or modules. The package's users can't import this file.
+// The promises that span several calls or processes, such as that no cycle keeps itself important.
+// Those about one call are in importance.stet. The package's users can't import this file.
 import ./core/slots { Handle, Slots }
 import ./importance { BindingId, HoldId, Manager, Placement, ProcessId, Rank }
 

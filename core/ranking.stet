@@ -12,9 +12,9 @@
 // - ranking_search.stet looks for that stronger process, and cuts the search short in a crowd.
 // - ranking_turns.stet gives each process a turn, which orders the ending of those of one rank.
 // - ranking_terms.stet defines the terms of the claims that other modules rely on.
-// - The other two serve only the proofs.
+// - The two in proofs/ are only steps toward those claims.
 
-part ranking_search, ranking_turns, ranking_terms, ranking_invariants, ranking_chains
+part ranking_search, ranking_turns, ranking_terms, proofs/ranking_invariants, proofs/chain_lemmas
 
 import ./bindings { Bindings, Edge }
 import ./ranks { Rank, passed_rank, rank_count }

@@ -1,4 +1,4 @@
-// What holds partway through a change. Only the proofs in ranking.stet use these.
+// What holds partway through a change. Only the ranking module's proofs use these.
 part of ranking
 
 // ## What every step leaves alone

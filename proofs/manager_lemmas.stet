@@ -1,4 +1,5 @@
-// Why the claims in importance.stet follow from a settled graph. These are only steps on the way.
+// Why the claims in importance.stet follow from a settled graph. These lemmas are only steps on the
+// way, and promise a user nothing more. None of this is compiled.
 part of importance
 
 proof fn level_is_recalculated(phone: Manager, process: ProcessId) {

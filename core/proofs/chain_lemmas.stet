@@ -1,52 +1,6 @@
-// What a chain is in terms of supports, and why removing a process alters only the chains that it's
-// in. None of this is compiled.
+// Lemmas about chains: none has a member below its process's rank, and removing a process alters
+// only the chains that it's in. None of this is compiled.
 part of ranking
-
-// The client that a process has its rank from, if any.
-pub spec fn Graph.supporter(self, process: u32) -> u32? {
-  support = @nodes.get(process)?.standing.support else return none
-  @bindings.edges.get(support)?.client
-}
-
-// A number that falls at each step from a process to the client that supports it.
-pub spec fn Graph.weakness(self, process: u32) -> Int {
-  node = @nodes.get(process) else return 0
-  (rank_count - Int(node.standing.rank)) * (1 << 57) + node.standing.depth
-}
-
-// Whether following the supports from a process leads to a member. A chain includes its own
-// process.
-pub spec fn Graph.is_in_chain(self, member: u32, process: u32) -> Bool {
-  decreases @weakness(process)
-
-  member == process
-    or (@supporter(process) is some(client)
-      and @weakness(client) < @weakness(process)
-      and @is_in_chain(member, client))
-}
-
-// A process's chain has the same members, with the same ranks and supports.
-pub spec fn Graph.keeps_chain(self, before: Graph, process: u32) -> Bool {
-  every member: u32 {
-    @is_in_chain(member, process) == before.is_in_chain(member, process)
-      and if before.is_in_chain(member, process) { @keeps_support(before, member) }
-  }
-}
-
-pub spec fn Graph.keeps_chains_without(self, before: Graph, removed: u32) -> Bool {
-  opaque
-
-  every process: u32 {
-    if before.has(process) and not before.is_in_chain(removed, process) {
-      @keeps_chain(before, process)
-    }
-  }
-}
-
-spec fn Graph.keeps_support(self, before: Graph, process: u32) -> Bool {
-  @level(process) == before.level(process)
-    and @nodes.get(process)?.standing.support == before.nodes.get(process)?.standing.support
-}
 
 pub proof fn chain_ranks_as_high(graph: Graph, member: u32, process: u32) {
   require graph.is_settled(), graph.has(process)

@@ -1,4 +1,5 @@
-// The terms that the claims in importance.stet use. None of this is compiled.
+// What the words in the claims mean. The claims of importance.stet and proved.stet are written in
+// these terms, and an importer's may use those that are `pub`. None of this is compiled.
 part of importance
 
 // ## What the caller has reported
