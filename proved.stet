@@ -1,24 +1,6 @@
 // The promises that span several calls or processes, such as that no cycle keeps itself important.
 // Those about one call are in importance.stet. The package's users can't import this file.
-import ./core/slots { Handle, Slots }
 import ./importance { BindingId, HoldId, Manager, Placement, ProcessId, Rank }
-
-pub type SlotChange = acquire | release(Handle)
-
-// Once a handle is released it refers to nothing, whatever is acquired or released later.
-pub fn release_then_change(edit pool: Slots, handle: Handle, changes: [SlotChange]) {
-  require pool.has(handle)
-
-  claim not pool.has(handle)
-
-  pool.release(handle.slot)
-  for change in changes {
-    match change {
-      :acquire => _ = pool.acquire()
-      :release(other) => if pool.has(other) { pool.release(other.slot) }
-    }
-  }
-}
 
 // Each id that's in use has been issued. So once it's gone, Manager's claims keep it gone.
 pub proof fn ids_in_use_were_issued(
