@@ -2,13 +2,9 @@
 // a fraction of a second, or minutes if each handover looks through the crowd.
 import importance { Manager, ProcessId, Visibility }
 import random
+import ./checks { Deadline, confirm }
 
 const size = 100_000
-const time_limit = 5s
-
-fn confirm(holds: Bool, rule: Str) {
-  if not holds { panic("expected that {rule}") }
-}
 
 fn reclaim_past_callbacks() {
   var phone = Manager()
@@ -23,9 +19,9 @@ fn reclaim_past_callbacks() {
     phone.bind(phone.start("app", :perceptible, memory: 1), service)
   }
 
-  deadline = Clock.monotonic() + time_limit
+  deadline = Deadline()
   confirm(phone.reclaim(size).ended.size == size, "just the apps are ended")
-  confirm(Clock.monotonic() < deadline, "ending an app doesn't look through the workers")
+  deadline.confirm_met("ending an app doesn't look through the workers")
 }
 
 // All of these pass the service the same rank, but only an app is as near to a source as the last.
@@ -73,14 +69,14 @@ fn pass_around(edit rng: random.Rng, arrival: Arrival, spare_apps: Size) {
   join(edit phone, service, :app)
   for kind in clients { join(edit phone, service, kind) }
 
-  deadline = Clock.monotonic() + time_limit
+  deadline = Deadline()
   for round in 0..size + spare_apps {
     if round < size {
       join(edit phone, service, if rng.chance(0.5) { :app } else { :app_shown_later })
     }
 
     hand_over(edit phone, service, Departure.all[rng.below(Departure.all.size)])
-    confirm(Clock.monotonic() < deadline, "handovers stay quick: {arrival}, {spare_apps} spare")
+    deadline.confirm_met("handovers stay quick: {arrival}, {spare_apps} spare")
   }
 }
 
@@ -93,14 +89,14 @@ fn show_and_hide_keyboard(calls_back: Bool) {
     if calls_back { phone.bind(keyboard, app) }
   }
 
-  deadline = Clock.monotonic() + time_limit
+  deadline = Deadline()
   for _ in 0..size {
     for visibility in [Visibility.visible, :hidden] {
       phone.set_visibility(keyboard, visibility)
       confirm(phone.rank(keyboard) == :visible, "the keyboard keeps its rank")
     }
 
-    confirm(Clock.monotonic() < deadline, "hiding the keyboard doesn't look through its clients")
+    deadline.confirm_met("hiding the keyboard doesn't look through its clients")
   }
 }
 
@@ -124,12 +120,12 @@ fn switch_apps_that_log() {
   var app = start_user(edit phone, log, helpers: 0)
   for _ in 0..size { _ = start_user(edit phone, log, helpers: 1) }
 
-  deadline = Clock.monotonic() + time_limit
+  deadline = Deadline()
   for round in 0..size {
     next = start_user(edit phone, log, helpers: 1 - round % 2)
     phone.stop(replace(edit app, next))
     confirm(phone.rank(log) == :visible, "the log keeps its rank")
-    confirm(Clock.monotonic() < deadline, "stopping an app doesn't look through the log's clients")
+    deadline.confirm_met("stopping an app doesn't look through the log's clients")
   }
 }
 

@@ -1,12 +1,9 @@
 // Takes a cycle of a million processes through every call, which would overflow the stack or never
 // finish if any of them recursed or were quadratic.
 import importance { Manager }
+import ./checks { confirm }
 
 const size = 1_000_000
-
-fn confirm(holds: Bool, rule: Str) {
-  if not holds { panic("expected that {rule}") }
-}
 
 fn main() {
   var phone = Manager()

@@ -2,12 +2,9 @@
 // went through the holds that it doesn't touch.
 import importance { Change, Manager }
 import random
+import ./checks { confirm }
 
 const size = 1_000_000
-
-fn confirm(holds: Bool, rule: Str) {
-  if not holds { panic("expected that {rule}") }
-}
 
 fn one_hold_each() {
   var phone = Manager()

@@ -3,14 +3,10 @@
 // second, or a minute if some kind of change looks through the crowd.
 import importance { Manager, ProcessId, Rank, Visibility }
 import random
+import ./checks { Deadline, confirm }
 
 const crowd_size = 100_000
 const change_count = 300_000
-const time_limit = 5s
-
-fn confirm(holds: Bool, rule: Str) {
-  if not holds { panic("expected that {rule}") }
-}
 
 // What the service supports. Each is cheap to recompute, or else a cap keeps it out of the change.
 type Load = nothing | short_line | workers_that_call_back | long_line_behind_a_cap
@@ -58,7 +54,7 @@ fn change_at_random(edit rng: random.Rng, load: Load, nearest: Int, calls_back: 
   // If it calls its clients back, focusing it would raise them all, which is no small change.
   visibilities = [Visibility.perceptible, :visible, if calls_back { :visible } else { :focused }]
 
-  deadline = Clock.monotonic() + time_limit
+  deadline = Deadline()
   for _ in 0..change_count {
     before = phone.recomputed
     if rng.chance(0.5) {
@@ -71,7 +67,7 @@ fn change_at_random(edit rng: random.Rng, load: Load, nearest: Int, calls_back: 
 
     confirm(not Rank.visible.outranks(phone.rank(service)), "the crowd keeps the service visible")
     confirm(phone.recomputed - before <= 20, "the change is small")
-    confirm(Clock.monotonic() < deadline, "small changes stay quick: {load}, {nearest} away")
+    deadline.confirm_met("small changes stay quick: {load}, {nearest} away")
   }
 }
 

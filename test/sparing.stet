@@ -2,13 +2,9 @@
 // every ending went through all that has been passed over.
 import importance { Manager, ProcessId }
 import random
+import ./checks { Deadline, confirm }
 
 const size = 1_000_000
-const time_limit = 5s
-
-fn confirm(holds: Bool, rule: Str) {
-  if not holds { panic("expected that {rule}") }
-}
 
 fn end_one_at_a_time(edit phone: Manager, spared: ProcessId, others: [ProcessId]) {
   for other in others {
@@ -79,9 +75,9 @@ fn one_call_past_helpers_that_move() {
     phone.bind(shop, disk, cap: :background)
   }
 
-  deadline = Clock.monotonic() + time_limit
+  deadline = Deadline()
   reclaimed = phone.reclaim(count, sparing: backup)
-  confirm(Clock.monotonic() < deadline, "the call doesn't pass the caches again for each disk")
+  deadline.confirm_met("the call doesn't pass the caches again for each disk")
   confirm(reclaimed.shortfall == 0, "enough is freed")
   confirm(reclaimed.ended.all(ended => ended.name == "ads"), "just the ads are ended")
 }
@@ -125,9 +121,9 @@ fn one_call_through_tangles(edit rng: random.Rng, grace_period: Int) {
 
   for _ in 0..size / 5 { add_tangle(edit phone, edit rng, shop, backup) }
 
-  deadline = Clock.monotonic() + time_limit
+  deadline = Deadline()
   ended = phone.reclaim(size, sparing: backup).ended
-  confirm(Clock.monotonic() < deadline, "the call doesn't pass the caches again and again")
+  deadline.confirm_met("the call doesn't pass the caches again and again")
   confirm(ended.size == size / 5 and ended.all(each => each.name == "service"), "just services go")
 }
 
