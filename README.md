@@ -156,7 +156,7 @@ The proofs take the policy as given, so these choices are only tested:
 - What an argument is if you leave it out: that `bind` has no cap, that `take_hold` asks for `:visible`, and that `reclaim` stops after `:perceptible`. So it's proved that `reclaim` keeps to its limit, but only tested that the default limit protects what's on screen.
 
 These are only tested too:
-- That a change recomputes only what it affects. Generated runs check which processes are recomputed, and how often (core/ranking.tests). test/large.stet would never finish if a small change looked at a million processes, nor test/many_holds.stet if one went through a million holds, nor test/sparing.stet if each ending went through a spared app's helpers, and test/crowds.stet and test/small_changes.stet fail if small changes around a service keep looking through its clients.
+- That a change recomputes only what it affects. Generated runs check which processes are recomputed, and how often (core/ranking.tests). test/large.stet would never finish if a small change looked at a million processes, nor test/many_holds.stet if one went through a million holds, nor test/sparing.stet if each ending went through a spared app's helpers, and test/crowds.stet fails if small changes around a service keep looking through its clients.
 - The order of ending among equals, which each step of generated runs compares with a plain version (tests/order.tests). That includes that those in grace go before a backup, the order when a process is spared or one that's gone is named, and that whatever is passed over keeps its place.
 - That one long move leaves the same chains, changes and order of ending as many short ones (tests/clock.tests).
 - The order of `members`, that it and `take_changes` list nobody twice, the order of the processes and their ranks in `reclaim`'s report, that it lists no hold twice, and the words of `explain`.
