@@ -157,7 +157,7 @@ The proofs take the policy as given, so these choices are only tested:
 
 These are only tested too:
 - That a change recomputes only what it affects. Generated runs check which processes are recomputed, and how often (core/ranking.tests). test/large.stet would never finish if a small change looked at a million processes, nor test/many_holds.stet if one went through a million holds, nor test/sparing.stet if each ending went through a spared app's helpers, and test/crowds.stet fails if small changes around a service keep looking through its clients.
-- The order of ending among equals, which each step of generated runs compares with a plain version (tests/order.tests). That includes that those in grace go before a backup, the order when a process is spared or one that's gone is named, and that whatever is passed over keeps its place.
+- The order of ending among equals, which each step of generated runs compares with a plain version (tests/support/order.tests). That includes that those in grace go before a backup, the order when a process is spared or one that's gone is named, and that whatever is passed over keeps its place.
 - That one long move leaves the same chains, changes and order of ending as many short ones (tests/clock.tests).
 - The order of `members`, that it and `take_changes` list nobody twice, the order of the processes and their ranks in `reclaim`'s report, that it lists no hold twice, and the words of `explain`.
 
