@@ -1,21 +1,11 @@
 import importance { Change, EarlierTime, Hold, HoldRefused, Manager, Rank, last_time }
-
-fn reasons(holds: [Hold]) -> List<Text> { holds.map(hold => hold.reason) }
+import ./support/payment { Payment, start_payment }
+import ./support/reports { ids, reasons }
 
 test "a payment goes on off screen until its hold runs out" {
   var phone = Manager()
-  bank = phone.start("bank", :focused, memory: 180)
-  keystore = phone.start("keystore", memory: 40)
-  network = phone.start("network", memory: 30)
-  game = phone.start("game", memory: 600)
-  phone.bind(bank, keystore)
-  phone.bind(keystore, network)
-  phone.bind(network, keystore)
-  expect phone.now == 0 and phone.advance_to(1000) == []
-
-  id = phone.take_hold(bank, "payment", 30_000)
-  payment = Hold { id, process: bank, reason: "payment", rank: :visible, end: 31_000 }
-  expect phone.hold(id) == payment
+  Payment { bank, keystore, network, game, hold: payment } = start_payment(edit phone)
+  expect phone.hold(payment.id) == payment
   expect phone.explain(keystore) == "bank (focused) -> keystore"
 
   phone.set_visibility(bank, :hidden)
@@ -24,7 +14,7 @@ test "a payment goes on off screen until its hold runs out" {
   expect phone.explain(keystore) == "bank (held for payment until 31000) -> keystore"
 
   reclaimed = phone.reclaim(700)
-  expect reclaimed.ended.map(ended => ended.process) == [game] and reclaimed.shortfall == 100
+  expect ids(reclaimed) == [game] and reclaimed.shortfall == 100
 
   _ = phone.take_changes()
   expect phone.advance_to(30_999) == [] and phone.take_changes() == []

@@ -1,8 +1,14 @@
 import importance { Manager, NegativeGrace, Reclaimed, last_time }
+import ./support/reports { ids, reasons }
 
-test "an app that's hidden has one grace period to save its state" {
+fn with_grace() -> Manager {
   var phone = Manager()
   phone.set_grace_period(5000)
+  phone
+}
+
+test "an app that's hidden has one grace period to save its state" {
+  var phone = with_grace()
   notes = phone.start("notes", :focused)
   spell = phone.start("spell")
   phone.bind(notes, spell)
@@ -54,7 +60,7 @@ test "a working app that's hidden is ended before one that's still working" {
   _ = phone.start("update", :working, memory: 1)
   phone.set_visibility(backup, :hidden)
   ended = phone.reclaim(1).ended[0]
-  expect ended.process == backup and ended.cut_short.map(hold => hold.reason) == ["grace"]
+  expect ended.process == backup and reasons(ended.cut_short) == ["grace"]
 }
 
 test "a huge grace period ends at the clock's last time, and a negative one is refused" {
@@ -73,12 +79,6 @@ test "a huge grace period ends at the clock's last time, and a negative one is r
   expect phone.placement(notes) == :frozen
 }
 
-fn with_grace() -> Manager {
-  var phone = Manager()
-  phone.set_grace_period(5000)
-  phone
-}
-
 test "an app that was just hidden is ended before a backup" {
   var phone = with_grace()
   _ = phone.start("backup", :working, memory: 100)
@@ -88,9 +88,9 @@ test "an app that was just hidden is ended before a backup" {
   phone.set_visibility(news, :hidden)
   expect phone.next_to_end() == game
 
-  ended = phone.reclaim(500).ended
-  expect ended.map(each => each.process) == [game]
-  expect ended[0].cut_short.map(hold => hold.reason) == ["grace"]
+  reclaimed = phone.reclaim(500)
+  expect ids(reclaimed) == [game]
+  expect reasons(reclaimed.ended[0].cut_short) == ["grace"]
   expect phone.placement(news) == :low_queue and phone.next_to_end() == news
 }
 
@@ -111,7 +111,7 @@ test "a helper in grace outlasts the backup that uses it" {
   backup = phone.start("backup", :working, memory: 100)
   phone.bind(backup, picker)
   expect phone.reclaim(10, sparing: backup) == Reclaimed { ended: [], shortfall: 10 }
-  expect phone.reclaim(10).ended.map(each => each.process) == [backup]
+  expect ids(phone.reclaim(10)) == [backup]
   expect phone.explain(picker) == "picker (held for grace until 5000)"
 }
 
@@ -124,10 +124,10 @@ test "a game in grace waits if its own helper binds it, and still goes before th
   phone.set_visibility(game, :hidden)
   if each(false, true) {
     backup = phone.start("backup", :working, memory: 10)
-    expect phone.reclaim(1).ended.map(each => each.process) == [backup]
+    expect ids(phone.reclaim(1)) == [backup]
   }
 
-  expect phone.reclaim(1).ended.map(each => each.process) == [game]
+  expect ids(phone.reclaim(1)) == [game]
   expect phone.placement(engine) == :frozen
 }
 
@@ -165,5 +165,5 @@ test "a helper in grace waits for its app in grace, and then goes before a backu
   phone.bind(editor, picker)
   for app in [picker, editor] { phone.set_visibility(app, :hidden) }
   expect phone.members(:low_queue) == [editor, backup, picker]
-  expect phone.reclaim(30).ended.map(each => each.process) == [editor, picker, backup]
+  expect ids(phone.reclaim(30)) == [editor, picker, backup]
 }

@@ -1,9 +1,6 @@
 // An app's helpers are never ended while it lives, whoever else binds them (rule 4).
 import importance { Manager, Rank, Visibility }
-
-fn ending_order(edit phone: Manager) -> List<Text> {
-  phone.reclaim(1000, up_to: :focused).ended.map(ended => ended.name)
-}
+import ./support/reports { ending_order, ids, names }
 
 test "an app goes before a helper that got the same rank through another app's cap" {
   var phone = Manager()
@@ -15,7 +12,7 @@ test "an app goes before a helper that got the same rank through another app's c
   expect phone.next_to_end() == bank
 
   reclaimed = phone.reclaim(10, up_to: :visible)
-  expect reclaimed.ended.map(ended => ended.process) == [bank] and phone.has(keystore)
+  expect ids(reclaimed) == [bank] and phone.has(keystore)
   expect ending_order(edit phone) == ["keystore", "shop"]
 }
 
@@ -24,7 +21,7 @@ test "the default reclaim doesn't take a music player's helper first" {
   keystore = phone.start("keystore", memory: 50)
   phone.bind(phone.start("shop", :focused), keystore, cap: :perceptible)
   phone.bind(phone.start("music", :perceptible, memory: 10), keystore)
-  expect phone.reclaim(10).ended.map(ended => ended.name) == ["music"]
+  expect names(phone.reclaim(10)) == ["music"]
 }
 
 test "a helper's helper is spared too, even if its app's rank is inherited" {

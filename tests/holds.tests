@@ -1,4 +1,6 @@
 import importance { Chain, Ended, Hold, HoldRefused, Manager, NoSuchProcess }
+import ./support/payment { Payment, start_payment }
+import ./support/reports { ids }
 
 test "a hold climbs no higher than the process's own visibility" {
   var phone = Manager()
@@ -69,29 +71,19 @@ test "a helper outlasts a held app" {
   phone.take_hold(backup, "copy", 100)
   phone.set_visibility(backup, :hidden)
   expect phone.rank(backup) == :background and phone.rank(vault) == :background
-  expect phone.reclaim(1).ended.map(ended => ended.process) == [backup]
+  expect ids(phone.reclaim(1)) == [backup]
 }
 
 test "ending a held app cuts its payment short" {
   var phone = Manager()
-  bank = phone.start("bank", :focused, memory: 180)
-  keystore = phone.start("keystore", memory: 40)
-  network = phone.start("network", memory: 30)
-  game = phone.start("game", memory: 600)
-  phone.bind(bank, keystore)
-  phone.bind(keystore, network)
-  phone.bind(network, keystore)
-  expect phone.advance_to(1000) == []
-
-  id = phone.take_hold(bank, "payment", 30_000)
+  Payment { bank, keystore, network, game, hold: payment } = start_payment(edit phone)
   phone.set_visibility(bank, :hidden)
   expect phone.reclaim(700).ended.map(ended => (ended.process, ended.cut_short.size)) == [(game, 0)]
 
-  payment = Hold { id, process: bank, reason: "payment", rank: :visible, end: 31_000 }
   expect phone.reclaim(1, up_to: :visible).ended
     == [Ended { process: bank, name: "bank", rank: :visible, memory: 180, cut_short: [payment] }]
   expect phone.placement(keystore) == :frozen and phone.placement(network) == :frozen
-  expect not phone.release(id) and phone.advance_to(40_000) == []
+  expect not phone.release(payment.id) and phone.advance_to(40_000) == []
 }
 
 test "the holds that are cut short are in the order taken, whatever their ranks and ends" {

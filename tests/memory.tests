@@ -1,6 +1,5 @@
 import importance { Manager, Reclaimed }
-
-fn names(reclaimed: Reclaimed) -> List<Text> { reclaimed.ended.map(ended => ended.name) }
+import ./support/reports { names }
 
 test "a payment's helpers survive any pressure" {
   var phone = Manager()

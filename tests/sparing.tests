@@ -1,7 +1,6 @@
 // A call for memory can spare one process (rule 9).
 import importance { Ended, Manager, Rank, Reclaimed, Visibility }
-
-fn names(reclaimed: Reclaimed) -> List<Text> { reclaimed.ended.map(ended => ended.name) }
+import ./support/reports { names, reasons }
 
 test "a backup isn't ended for the memory that it asked for" {
   var phone = Manager()
@@ -52,9 +51,9 @@ test "a spared process keeps its holds" {
 
   reclaimed = phone.reclaim(25, sparing: mail)
   expect names(reclaimed) == ["notes"]
-  expect reclaimed.ended[0].cut_short.map(hold => hold.reason) == ["save"]
+  expect reasons(reclaimed.ended[0].cut_short) == ["save"]
   expect phone.next_hold_end() == 500
-  expect phone.advance_to(500).map(hold => hold.reason) == ["send"]
+  expect reasons(phone.advance_to(500)) == ["send"]
 }
 
 test "sparing makes no difference if the process is gone or its turn doesn't come" {
