@@ -732,14 +732,14 @@ pub fn Manager.explain(self, process: ProcessId) -> Text fails NoSuchProcess {
   text
 }
 
-// Counts the work of the graph's latest change, and brings the schedule up to date with it. A call
-// that needs this and leaves it out can't prove Manager's claims.
+// Brings the schedule up to date with the graph's latest change, and counts that change's work. A
+// call that needs this and leaves it out can't prove Manager's claims.
 //
 // This and `update_own_rank` take fields because those claims don't hold partway through a call, so
 // the Manager itself can't be passed on.
 inline fn finish_change(graph: Graph, edit schedule: Schedule, edit recomputed: Int) {
-  recomputed += graph.touched.size
   schedule.follow(graph)
+  recomputed += graph.touched.size
 }
 
 // Tells the graph what rank a process's visibility and holds now give it, and whether it's in
