@@ -21,7 +21,7 @@
   - Waiting apps that are in grace.
   - Waiting hidden processes whose rank comes straight through a cap.
   - The rest.
-- **What isn't protected.** Rule 4 covers only hidden helpers that are bound with no cap. A service can be ended just before its app of the same rank if it's `working` itself, or if its binding has a cap, even one above the app's rank. Sparing doesn't protect those either, nor a client that isn't in the spared process's chain, nor a service that no app in that chain reaches through bindings with no cap.
+- **What isn't protected.** Rule 4 covers only hidden helpers that are bound with no cap. A service can be ended just before its app of the same rank if it's `working` itself, or if its binding has a cap, even one above the app's rank. Outside the spared process's chain, sparing doesn't protect those either, nor its other clients, nor a service that no app in the chain reaches through bindings with no cap.
 - **Bindings.** A process may bind itself, to no effect, or bind one service several times, and each binding counts until it's removed. A cap of `unneeded` declares a use that doesn't protect the service, which can then be frozen while its client runs.
 - **Focus.** Several processes may be focused at once.
 - **Chains.** If neither a process's visibility nor one of its holds is enough for its rank, its chain is any that justifies the rank, and can depend on the order of earlier changes.

@@ -1,11 +1,18 @@
 # importance
 
-A process manager, as a Stet package. It passes importance from visible apps to the services that they use, through chains and cycles, and decides who runs, who is frozen and who is ended.
+This Stet package decides which processes on a device should run, which should be frozen, and which should be ended when memory runs short.
 
-It only decides, and uses no ports. Your program reports what happens, and carries out what `take_changes` and `reclaim` return. It also moves the clock.
+A process that looks idle may still matter. A banking app needs its keystore to survive a payment, even though the keystore is never on screen. So the package passes importance from each app to the services that it uses, and on to the services that those use. It takes that importance back when the app leaves, even if the services use each other in a cycle.
+
+The package only decides, and uses no ports. Your program, which this page calls the *host*, reports what happens, moves the clock, and carries out the decisions.
 
 ## Using it
-Add this folder to your project with `stet add DIR phone/importance`, and then:
+Add this folder to your project with `stet add DIR phone/importance`. Then make one `Manager`, and use it in three ways:
+1. Report each process that starts or stops, how visible it is, and which others it uses.
+2. After a batch of reports, call `take_changes`, and move, freeze or thaw each process that it lists.
+3. When memory is short, call `reclaim`, and end each process that it lists.
+
+Each example on this page is a whole program, and its comments show what it prints.
 
 ```stet
 import phone/importance { Manager }
@@ -30,7 +37,10 @@ fn main() {
 }
 ```
 
-demo/main.stet is a longer story, with a cap and a cycle. Run it with `stet build demo/main.stet -o tmp/demo && tmp/demo`.
+demo/main.stet is a longer story. Run it with `stet build demo/main.stet -o tmp/demo && tmp/demo`.
+
+### Ranks and bindings
+A process's *visibility* is what the user can tell of it. That earns it a *rank*, which says how important it is, and the rank decides its *placement*, which is a run queue or the freezer.
 
 | Visibility | Earns the rank | Which is placed in |
 |-|-|-|
@@ -40,64 +50,81 @@ demo/main.stet is a longer story, with a cap and a cycle. Run it with `stet buil
 | `:working`, such as a backup | `:background` | `:low_queue` |
 | `:hidden` | `:unneeded` | `:frozen` |
 
-A binding passes its client's rank, or its cap if that's lower. A process has the highest rank that reaches it in this way from some process's visibility or hold, including its own.
+A *binding* declares that one process, the *client*, uses another, the *service*. It passes the client's rank to the service. It may have a *cap*, which is the highest rank that it will pass. Each process has the highest rank that it earns itself or that a binding passes to it.
+
+A process's *chain* is the reason for its rank. It starts at a process that earns a rank itself, and follows the bindings that pass that rank along.
+
+An *app* is any process that isn't hidden, or that has a hold (see "Holds and grace"). Its *helpers* are the hidden processes with no hold but grace that it reaches through bindings with no cap. An app is ended before its helpers, unless both are in grace. NOTES.md gives the whole order in which processes of one rank are ended.
 
 | Call | What it does |
 |-|-|
-| `start(name, visibility, memory)`, `stop(process)`, `has(process)` | Add, remove or look for a process. By default it's hidden, and its memory is 0. |
+| `start(name, visibility, memory)`, `stop(process)`, `has(process)` | Add, remove or look for a process. By default it's hidden, and its size in memory is 0. |
 | `set_visibility(process, visibility)`, `set_memory(process, memory)` | Report a change. |
-| `bind(client, service, cap)`, `unbind(binding)`, `is_bound(binding)` | Declare, withdraw or look for a use. The cap is a rank, and is optional. |
+| `bind(client, service, cap)`, `unbind(binding)`, `is_bound(binding)` | Add, remove or look for a binding. The cap is optional. |
 | `rank(process)`, `placement(process)`, `name(process)` | Read one process. |
-| `chain(process)`, `explain(process)` | Give the chain that justifies its rank, as data or in words. |
+| `chain(process)`, `explain(process)` | Give its chain, as data or in words. |
 | `members(placement)` | List a run queue, or the frozen processes. |
 | `take_changes()` | List whom to move, freeze or thaw since the last call. |
-| `next_to_end()`, `reclaim(wanted, up_to, sparing)` | Name or end the least important. `sparing` is optional, and names a process that this call won't end. By default `reclaim` stops after `:perceptible`, so check its `shortfall`. |
-
-An app, which is any process that's held or isn't hidden, is ended before the hidden helpers that it reaches through bindings with no cap, unless they have a hold other than grace, or both are in grace. NOTES.md gives the whole order among equals.
+| `next_to_end()` | Name the least important process, without ending it. |
+| `reclaim(wanted, up_to, sparing)` | End the least important processes until the wanted memory is free. It ends none above the rank `up_to`, which is `:perceptible` by default, so what's on screen is safe. Its `shortfall` is the memory that it couldn't free. |
 
 ## Sparing a process
-When you ask for memory, you can name the process that it's for.
+When you ask for memory, you can name the process that it's for, so that it isn't ended to make room for itself.
 
 ```stet
-var phone = Manager()
-backup = phone.start("backup", :working, memory: 100)
-_ = phone.start("sync", :working, memory: 50)
-_ = phone.start("game", memory: 600)
+import phone/importance { Manager }
 
-reclaimed = phone.reclaim(650, sparing: backup)
-for ended in reclaimed.ended { Console.print("end {ended.name}") }  // end game, and then end sync
+fn main() {
+  var phone = Manager()
+  backup = phone.start("backup", :working, memory: 100)
+  _ = phone.start("sync", :working, memory: 50)
+  _ = phone.start("game", memory: 600)
+
+  reclaimed = phone.reclaim(650, sparing: backup)
+  for ended in reclaimed.ended { Console.print("end {ended.name}") }  // end game, and then end sync
+}
 ```
 
-That call passes over the spared process, and ends the others in the usual order. It also passes over every process in the spared one's chain, and the hidden helpers of each app among them, whether those have no hold or are in grace. So sparing a backup's writer keeps the backup too, and the spared process never loses its rank. They all keep their places, so a later call may end them, and `next_to_end` may still name one. Naming a process that's gone is the same as naming none.
+That call passes over the spared process, every process in its chain, and the helpers of each app among them. It ends the others in the usual order. So sparing a backup's writer protects the backup too, and the spared process never loses its rank. Those that are passed over keep their places in the order, so a later call may end them, and `next_to_end` may still name one. Naming a process that's gone is the same as naming none.
 
 Check the `shortfall`, since what's passed over frees nothing, and nothing that outranks the spared process is ended, whatever `up_to` is. Sparing the backup never costs the user their music, and sparing a frozen process ends only frozen ones.
 
-## Holds
-A hold lets an app finish something off screen. Until its end, it counts like a visibility that earns its rank.
+## Holds and grace
+A *hold* lets an app finish something off screen. Until the hold ends, it earns the app a rank, just as a visibility does. A hold counts from the last time that you gave the manager, so move the clock before you take one or hide an app.
 
 ```stet
-var phone = Manager()
-bank = phone.start("bank", :focused)
-keystore = phone.start("keystore")
-phone.bind(bank, keystore)
-phone.take_hold(bank, "payment", 30_000)
-phone.set_visibility(bank, :hidden)
-Console.print(phone.explain(keystore))  // bank (held for payment until 30000) -> keystore
+import phone/importance { Manager }
 
-for hold in phone.advance_to(30_000) { Console.print("{hold.reason} ran out") }  // payment ran out
+fn main() {
+  var phone = Manager()
+  bank = phone.start("bank", :focused)
+  keystore = phone.start("keystore")
+  phone.bind(bank, keystore)
+
+  _ = phone.advance_to(1000)  // There are no holds yet, so none runs out.
+  phone.take_hold(bank, "payment", 30_000)
+  phone.set_visibility(bank, :hidden)
+  Console.print(phone.explain(keystore))  // bank (held for payment until 31000) -> keystore
+
+  for hold in phone.advance_to(31_000) {
+    Console.print("{hold.reason} ran out")  // payment ran out
+  }
+}
 ```
 
 | Call | What it does |
 |-|-|
-| `take_hold(process, reason, duration, rank)` | Take a hold, and return its id. It gets the lowest of the optional rank, `:visible`, and what the process's own visibility earns now. It fails with `NoSuchProcess`, or with `HoldRefused.unneeded` or `HoldRefused.duration_not_positive`. |
+| `take_hold(process, reason, duration, rank)` | Take a hold, and return its id. It gets the lowest of the optional rank, `:visible`, and what the process's own visibility earns now. It fails with `NoSuchProcess`, or with `HoldRefused` if that rank would be `:unneeded` or the duration isn't positive. |
 | `hold(id)`, `release(id)` | Read a hold, which is none once it's gone, or remove it early. |
 | `now`, `next_hold_end()` | Give the time, which starts at 0, or when the next hold ends, if any. |
 | `advance_to(time)` | Move the clock, and list the holds that ran out, by their end and then in the order taken. One that's taken at 100 for 50 is gone at 150. An earlier time fails with `EarlierTime`. |
-| `set_grace_period(period)` | From now on, give a process that becomes hidden a `:background` hold for this long, with the reason "grace". Hiding it again doesn't renew that, and any other visibility removes it unreported. The default, 0, is none. |
+| `set_grace_period(period)` | Set how long grace lasts from now on. The default, 0, means that there's none. |
 
-A hold counts from `now`, so move the clock before you take one or hide an app. Memory pressure goes by rank, so by default it leaves a `:visible` hold, and may end a lower one. Stopping or ending a process removes its holds, which are never reported as run out. `reclaim` lists them in each ended process's `cut_short`.
+`reclaim` goes by rank, so by default it leaves a process with a `:visible` hold, and may end one with a lower hold. Stopping or ending a process removes its holds, which are never reported as run out. `reclaim` lists them in each ended process's `cut_short`.
 
-A process is *in grace* if it's hidden and grace is its only hold. Among `:background` processes, those in grace are ended first, beginning with the one that has been so longest, so leaving a game doesn't cost the user a backup. But one in grace waits, as a hidden helper does, while another process that isn't frozen binds it with no cap. That includes a game that its own helper binds, and then the backup is ended before the game.
+*Grace* gives an app time to save its state. If you set a grace period, a process that becomes hidden gets a `:background` hold for that long, with the reason "grace". Hiding it again doesn't renew that hold, and any other visibility removes it without a report.
+
+A process is *in grace* if it's hidden and grace is its only hold. Among `:background` processes, those in grace are ended first, beginning with the one that has been so longest, so leaving a game doesn't cost the user a backup. But one in grace has to wait while another process that isn't frozen binds it with no cap. That includes a game that its own helper binds, and then the backup is ended before the game.
 
 Times and durations are whole milliseconds. The clock's limit is `last_time`, which is 2^63 - 1, or 292 million years. A hold or grace that would end later ends then. At that very time there's no grace, and `take_hold` fails with `HoldRefused.no_time_left`.
 
@@ -111,15 +138,7 @@ Times and durations are whole milliseconds. The clock's limit is `last_time`, wh
 - **A program should have one Manager.** Nothing ties an id to its Manager, so an id that another Manager or a copy issued may name the wrong process, binding or hold.
 
 ## Speed
-A change recomputes only the processes whose rank it raises or whose chain ran through it, and looks only at their bindings. The field `recomputed` counts those processes.
-
-It usually stops early at a service that has another client which passes the same rank by a chain that's no longer. If the others' chains are all longer, everything whose chain ran through the service may be recomputed, though no rank changes. So a run of changes, or one `reclaim`, can take quadratic time. If each app has a helper that binds the previous app's helper, ending 1,000 apps takes 0.04 s, and ending 10,000 takes 4 s.
-
-A service's clients don't make a small change slow, since the search through them stops once it has cost about as much as recomputing what the service supports. Showing and hiding a keyboard that 100,000 apps bind, 100,000 times, takes 0.03 s, and it's as quick if the keyboard binds them back.
-
-Taking, releasing or running out a hold is one such change, plus a search in sorted indexes, so moving the clock never goes through the holds that are waiting. A move costs the sum of its holds' changes, and so can be quadratic too. If 10,000 held apps bind each other in a line, and their holds run out from its far end, one move past them all takes 4 s.
-
-Passing over a process takes constant time, so a million calls that each end one other take 0.1 s. Within a call, nothing is passed over again unless an ending has moved it. A call that reaches the spared process's rank goes along the part of its chain that has that rank, which takes 0.05 s for a million links. If it then runs out of others and reaches the turn of those that wait as helpers do, it goes through the helpers of the apps there and their bindings, which takes 0.2 s for a million. Each such call does that again, so 10,000 of them take 2 s along 10,000 links, and 6 s past 10,000 helpers.
+A change recomputes only the processes whose rank it raises, and those whose chain ran through what changed. The field `recomputed` counts them, so you can watch how much work your changes cause. With a thousand processes, a typical change takes about a microsecond.
 
 These times are from one run of bench/main.stet at each size.
 
@@ -133,32 +152,60 @@ These times are from one run of bench/main.stet at each size.
 | Take a hold on each process and hide it | 0.18 µs | 0.26 µs |
 | Run one of those holds out | 0.24 µs | 0.38 µs |
 
-## What's proved, and what's tested
-These are proved of the calls above, for any Manager and after any sequence of calls. The claims are in importance.stet and proved.stet, and terms.stet defines their terms.
-- **Ranks.** `rank` gives exactly what a full recalculation from the visibilities, bindings and holds in force would. `start`, `stop`, `set_visibility`, `bind` and `unbind` change just the visibilities and bindings that they say, and fail only if they're given a process that doesn't exist. The calls for holds change no visibility or binding.
-- **Holds.** `take_hold` gives the rank and end described above, and is refused in just those cases, with nothing changed. No call renews or raises a hold, gives one to a process that was already hidden, or gives one a higher rank than its process's visibility had earned. A hold goes only when it's released or runs out, when its process goes, or, if it's grace, when its process is shown.
-- **The clock.** No hold is in force at or after its end. `advance_to` refuses only an earlier time, and removes and reports just the holds that are due, in order. `next_hold_end` is the soonest end. If every process is hidden, all are frozen once the last hold has run out.
-- **Grace.** A process gets it just when it becomes hidden, for the period that's set then. Any other visibility removes that hold and no other.
-- **Cycles.** However a group of processes bind each other, none ranks higher than their own visibilities and holds and their outside clients allow. A hidden group with no holds whose outside clients have left is frozen.
-- **Ending.** Each process that `reclaim` ends is a least important one at that moment, and is no higher than `up_to`. It stops once enough is free. With nothing spared, it falls short only if all that's left outranks `up_to`. `next_to_end` names a least important process, however high its rank, unless there are no processes.
-- **The report.** `reclaim` lists just the processes that it ended, each with just its holds in the order taken. Its shortfall is exact.
-- **Sparing.** `reclaim` never ends the process that it spares, or changes its rank, visibility or holds, or which processes are in its chain. It ends none of those, nor a hidden process with no hold but grace while an app among them reaches it through bindings with no cap. The other rules here still hold. The call falls short only if nothing else may be ended: each process that's left outranks `up_to`, outranks the spared one, or is one of those that it passes over.
-- **Names and sizes.** `name` and `reclaim` give the name that a process was started with, and `reclaim` counts and reports the size that it was last given.
-- **Helpers.** An app, such as a held process, isn't frozen. Whatever it reaches through bindings with no cap ranks at least as high, and isn't frozen either. While the app lives, `reclaim` doesn't end such a helper and `next_to_end` doesn't name it, provided that the helper is hidden and has no hold, or is in grace while the app isn't. One call may end the app and then its helpers.
-- **Chains.** `chain` starts at a process that has its rank by its own visibility or by the hold that it names, follows bindings that exist, and passes exactly the rank of each process along it. A process's own visibility is its chain if that's enough, and otherwise one of its holds is, if that's enough: the one that ends last, and then the first taken.
-- **Queues.** `placement` and `members` agree with the ranks. `take_changes` lists just the processes that still exist and whose placement differs from the one last reported, with both placements. Only the rank `:unneeded` is frozen, and a higher rank never earns a worse queue.
-- **Ids.** A Manager never issues the same id twice, and one that's gone never comes back.
+Some things stay quick at any size:
+- **A service may have any number of clients.** Showing and hiding a keyboard that 100,000 apps bind, 100,000 times, takes 0.03 s. It's as quick if the keyboard binds them back.
+- **There may be any number of holds.** Taking, releasing or running out a hold costs one change and a search of a sorted index. Moving the clock doesn't look at the holds that aren't due.
+- **Passing over a spared process is cheap.** A million calls that each spare one process and end another take 0.1 s. Within a call, a process is only passed over again if an ending has moved it.
 
-The proofs cover calls that return. Only `chain` is proved to end, and indexes and arithmetic that the compiler can't prove safe are checked at run time.
+Besides the two slow cases under "What a host has to know", these can make a run of calls take quadratic time:
+- **A service is left with only longer chains.** When a service loses its chain, the work usually stops there if another client passes it the same rank. But if the other clients' chains are all longer, everything that has its rank through the service may be recomputed, though no rank changes. If each app has a helper that binds the previous app's helper, ending 1,000 apps takes 0.04 s, and ending 10,000 takes 4 s.
+- **Many holds run out along a line.** A move of the clock costs one change for each hold that runs out. If 10,000 held apps bind each other in a line, and their holds run out from its far end, one move past them all takes 4 s.
+- **Many calls spare a process that has a long chain or many helpers.** A call that gets as far as the spared process's rank walks the part of its chain that has that rank, which takes 0.05 s for a million links. If the next process in the order could be a helper, the call also finds all the helpers that it has to pass over, which takes 0.2 s for a million. Each call does that afresh, so 10,000 of them take 2 s along 10,000 links, and 6 s past 10,000 helpers.
 
-The proofs take the policy as given, so these choices are only tested:
-- Which rank a visibility earns, and which queue a running process gets (core/ranks.stet).
-- What an argument is if you leave it out: that `bind` has no cap, that `take_hold` asks for `:visible`, and that `reclaim` stops after `:perceptible`. So it's proved that `reclaim` keeps to its limit, but only tested that the default limit protects what's on screen.
+## What's proved
+Stet's prover has checked that the following hold for any Manager, after any sequence of calls.
 
-These are only tested too:
-- That a change recomputes only what it affects. Generated runs check which processes are recomputed, and how often (core/ranking.tests). test/large.stet would never finish if a small change looked at a million processes, nor test/many_holds.stet if one went through a million holds, nor test/sparing.stet if each ending went through a spared app's helpers, and test/crowds.stet fails if small changes around a service keep looking through its clients.
-- The order of ending among equals, which each step of generated runs compares with a plain version (tests/support/order.tests). That includes that those in grace go before a backup, the order when a process is spared or one that's gone is named, and that whatever is passed over keeps its place.
-- That one long move leaves the same chains, changes and order of ending as many short ones (tests/clock.tests).
-- The order of `members`, that it and `take_changes` list nobody twice, the order of the processes and their ranks in `reclaim`'s report, that it lists no hold twice, and the words of `explain`.
+- **Ranks are always right.** `rank` gives exactly what a full recalculation from the visibilities, bindings and holds would give.
+- **A call changes only what it says.** `start`, `stop`, `set_visibility`, `bind` and `unbind` change no other visibility or binding, and fail only if they're given a process that doesn't exist. The calls for holds change no visibility or binding.
+- **A cycle can't keep itself important.** However a group of processes bind each other, none ranks higher than their own visibilities and holds and their outside clients allow. A hidden group with no holds is frozen once its outside clients have left.
+- **The least important go first.** Each process that `reclaim` ends is a least important one at that moment, and ranks no higher than `up_to`. The call stops once enough is free. With nothing spared, it falls short only if all that's left outranks `up_to`. `next_to_end` names a least important process, however high its rank, unless there are no processes.
+- **Helpers keep up with their app.** An app is never frozen. Whatever it reaches through bindings with no cap ranks at least as high, and isn't frozen either. While the app lives, `reclaim` doesn't end its helpers and `next_to_end` doesn't name them, unless the app and the helper are both in grace. One call may end the app and then its helpers.
+- **A spared process loses nothing.** `reclaim` never ends it, or changes its rank, its visibility, its holds or which processes are in its chain. It doesn't end any of those, or a helper of an app among them. It falls short only if each process that's left outranks `up_to`, outranks the spared one, or is one of those that it passes over.
+- **The report of `reclaim` is true.** It lists just the processes that were ended, each with just its holds in the order taken, and its shortfall is exact. It counts and reports the size that each process was last given. Like `name`, it gives the name that the process was started with.
+- **A hold gives only what was earned.** `take_hold` gives the rank and the end that are described above. It's refused in just the cases described, and then changes nothing. No call renews or raises a hold, gives one to a process that was already hidden, or gives one a higher rank than its process's visibility had earned.
+- **A hold ends when it should.** None is in force at or after its end. One goes only when it's released or runs out, when its process goes, or, if it's grace, when its process is shown. If every process is hidden, all are frozen once the last hold has run out.
+- **The clock misses nothing.** `advance_to` removes and reports just the holds that are due, in order, and refuses only an earlier time. `next_hold_end` gives the soonest end.
+- **Grace comes only with hiding.** A process gets it just when it becomes hidden, for the period that's set then. Any other visibility removes that hold and no other.
+- **Chains are real.** A chain starts at a process that has its rank by its own visibility or by the hold that the chain names. It follows bindings that exist, and passes exactly the rank of each process along it. If a process's own visibility is enough for its rank, that's its chain. Otherwise, if any of its holds are enough, the chain is the one that ends last, or the first taken of those that tie.
+- **Placements follow the ranks.** `placement` and `members` agree with `rank`. Only the rank `:unneeded` is frozen, and a higher rank never earns a worse queue. `take_changes` lists just the processes that still exist and whose placement differs from the one last reported, and gives both placements.
+- **Ids are never reused.** A Manager never issues the same id twice, and one that's gone never comes back.
 
-tests/agreement.tests also compares the proved rules with a plain model that shares no code with the package. A program that imports the package proves some of its internal requirements again, which adds about a minute to its first `stet prove`.
+The proofs are about calls that return. Only `chain` is proved to end, and any index or sum that the compiler can't prove safe is checked at run time. A program that imports the package proves some of its internal requirements again, which adds about a minute to its first `stet prove`.
+
+## What's only tested
+- **The policy.** The proofs take as given which rank a visibility earns, and which queue a running process gets.
+- **The default arguments.** Only tests show that `bind` has no cap by default, that `take_hold` asks for `:visible`, and that `reclaim` stops after `:perceptible`. So it's proved that `reclaim` keeps to its limit, but only tested that the default limit protects what's on screen.
+- **The order of ending within a rank,** apart from an app going before its helpers. That includes that those in grace go before a backup, the order when a process is spared or one that's gone is named, and that whatever is passed over keeps its place. Generated runs compare each step with a plain version of the order.
+- **That a change recomputes only what it affects.** Generated runs check which processes are recomputed, and how often.
+- **Speed.** The scripts in test/ run with up to a million processes or holds. They fail or never finish if a small change goes through all the processes, all the holds or all of a service's clients, or if each ending goes through a spared app's helpers.
+- **That one long move of the clock is like many short ones,** and leaves the same chains, changes and order of ending.
+- **The form of the answers.** That covers the order of `members`, that it and `take_changes` list nobody twice, and the words of `explain` and of each refusal. In the report of `reclaim`, it covers the order of the processes, their ranks, and that no hold is listed twice.
+
+The generated runs also compare the proved rules with a plain model that shares no code with the package.
+
+## Map of the files
+| File | What's in it |
+|-|-|
+| importance.stet | The calls that a host makes, each with claims that say what it promises. Start here. |
+| terms.stet | The meaning of the words that those claims use, such as "helper" and "full recalculation". |
+| proved.stet | The promises that span several calls or processes, such as the one about cycles. |
+| proofs/, core/proofs/ | The steps that the prover needs, which promise nothing more. Stet saves its longer searches in proofs/found/. |
+| core/ranks.stet | The policy, as two tables. |
+| core/ranking.stet | How ranks rise and fall. The files named ranking_* are its parts. |
+| core/schedule.stet | What follows from the ranks: the order of ending (roster.stet), and the moves to report (changes.stet). |
+| core/sparing.stet | Whom to end while a process is spared. |
+| core/bindings.stet, holds.stet, slots.stet, lists.stet | The tables and indexes behind all that. |
+| tests/ | The tests of the public calls, which `stet test` runs along with the .tests files in core/ and demo/. tests/support/ has the plain model and whatever else they share. |
+| test/ | Scripts that check answers and speed at large sizes, each a program of its own. They only run with `stet test --scripts`. |
+| demo/, bench/ | An example host, and the benchmark. |
+| SPEC.md, NOTES.md | The owner's brief, and the rules that must always hold, along with those that this page leaves out. |
