@@ -190,7 +190,6 @@ proof fn first_unprotected_may_end(phone: Manager, sparing: Sparing, slot: u32) 
   claim not phone.is_helper(process) and not phone.is_kept_with(process, spared)
 
   all_that_is_protected_stays(phone, sparing)
-  ranking.chain_ranks_as_high(phone.graph, slot, sparing.spared)
   its_apps_are_ahead(phone, process)
   prove every app: ProcessId {
     every links: Int {
