@@ -27,7 +27,7 @@ fn main() {
 
   reclaimed = phone.reclaim(700)
   for ended in reclaimed.ended { Console.print("end {ended.name}") }  // end game
-  Console.print("{reclaimed.shortfall} short")  // 100 short
+  Console.print("{reclaimed.shortfall} short")                        // 100 short
 
   phone.unbind(payment)
   for change in phone.take_changes() {
