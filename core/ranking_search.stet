@@ -28,6 +28,13 @@ fn Graph.search_offers(self, doubt: Doubt) -> Stop? {
     @bindings.is_into(stop.binding, doubt.process, doubt.standing.rank)
   }
 
+  // Unless the search gave up, the offer is safe to take.
+  claim if result is some(stop) {
+    stop.reason == :reset_is_cheaper
+      or not doubt.standing.is_stronger_than(@offer(stop.binding))
+      or @leaves_room(stop.binding)
+  }
+
   claim every binding: u32 {
     if @can_take_over(binding, doubt) { @bindings.is_left_into(result?.binding, binding) }
   }
